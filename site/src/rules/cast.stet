@@ -1,0 +1,20 @@
+// The six people in the compartment.
+import ./route { Leg }
+
+// `boards` and `leaves` are stations' numbers, and `beat` is how long a syllable takes.
+pub table Person | title: Str      | boards: Int | leaves: Int | beat: Int | resuming: Str {
+  pomfret        | "Mr. Pomfret"   | 0           | 4           | 190       | "As I was saying…"
+  teo            | "Teo"           | 0           | 3           | 180       | "Um, so, anyway…"
+  captain        | "Captain Ruane" | 1           | 4           | 210       | "If I may…"
+  adair          | "Mrs. Adair"    | 2           | 4           | 185       | "Where was I?"
+  quiet          | "The quiet one" | 0           | 4           | 225       | "I was only saying…"
+  you            | "You"           | 0           | 4           | 185       | ""
+}
+
+pub const passengers: List<Person> = [:pomfret, :teo, :captain, :adair, :quiet]
+
+pub fn Person.is_aboard(self, leg: Leg) -> Bool { @boards <= leg < @leaves }
+
+expect passengers.filter(person => person.is_aboard(0)) == [:pomfret, :teo, :quiet]
+expect passengers.all(person => person.is_aboard(2))
+expect not Person.teo.is_aboard(3)
