@@ -1,0 +1,66 @@
+// The lines in which one passenger takes up what another has said. Each is spoken once, and only
+// by someone who has heard all the words that it needs.
+import ../rules/cast { Person }
+import ../rules/phrase { Phrase }
+
+// A connection is what the aside shows to be true, for the end of the journey.
+pub data Aside { speaker: Person, phrase: Phrase, needs: List<Text>, connection: Text? }
+
+fn aside(speaker: Person, text: Str, needs: List<Text>, connection: Text? = none) -> Aside {
+  Aside { speaker, phrase: Phrase(text), needs, connection }
+}
+
+pub const asides: List<Aside> = [
+  aside(:captain, "Evening. Shift [those feet], somebody.", []),
+  aside(:adair, "Is [this seat] free? Oh, lovely, it's warm.", []),
+  aside(:captain, "A piano, in [a lighthouse]? No. Couldn't be.", ["a green upright"]),
+  aside(:pomfret, "Flat on [the fifth note], eh? I'd blame the instrument.", [
+    "stopped me at the fifth note",
+    "playing it flat",
+  ]),
+  aside(:adair, "You could have posted [that suitcase], you know.", ["the brown suitcase"]),
+  aside(
+    :pomfret,
+    "Did you say [one sour note]? How warm it is in here.",
+    ["with one sour note", "get knocked flat"],
+    connection: "Mr. Pomfret recognized the sour note in the fog.",
+  ),
+  aside(
+    :teo,
+    "Forty-two. Captain, I think that's my mum.",
+    ["I landed forty-two", "the night my mum was born"],
+    connection: "Teo found out who brought his mother ashore.",
+  ),
+  aside(:captain, "Tell [your gran] she still owes me one fare.", ["I think that's my mum"]),
+  aside(
+    :captain,
+    "To Whoever Was Playing. I licked [that stamp] myself.",
+    ["addressed To Whoever Was Playing"],
+    connection: "The captain learned what became of her passengers' letter.",
+  ),
+  aside(
+    :captain,
+    "I heard, madam. I steered by you.",
+    ["supposed that nobody heard", "out of the dark came a piano"],
+    connection: "The captain met the person she had steered by.",
+  ),
+  aside(
+    :adair,
+    "Then I have [a letter] for you, dear. Sorry it's late.",
+    ["supposed that nobody heard", "addressed To Whoever Was Playing"],
+    connection: "The letter was delivered, forty years late.",
+  ),
+  aside(
+    :pomfret,
+    "Madam, [the suitcase] is yours. That piano was faulty.",
+    ["supposed that nobody heard", "the brown suitcase"],
+    connection: "The keeper's daughter got her father's money back.",
+  ),
+  aside(:quiet, "Oh, no. It had [a lovely tone].", ["That piano was faulty"]),
+  aside(
+    :quiet,
+    "And [that boy] is still playing my wrong note.",
+    ["supposed that nobody heard", "with the wrong note, louder"],
+    connection: "She learned that her wrong note is going to music college.",
+  ),
+]
