@@ -1,0 +1,44 @@
+// These proofread the script for the slips that would spoil a conversation without breaking it.
+import ../rules/cast { passengers }
+import ./asides { asides }
+import ./small_talk { small_talk }
+import ./stories { story }
+import ./thoughts { thoughts }
+
+test "nobody runs out of words with the pitch still rising" {
+  for person in passengers {
+    expect story(person).last()?.cadence == :statement
+    expect small_talk(person).last()?.cadence != :more_to_come
+  }
+
+  expect asides.all(aside => aside.phrase.cadence == :statement)
+}
+
+test "the words that an aside needs are in exactly one phrase" {
+  var texts = asides.map(aside => aside.phrase.text)
+  for person in passengers {
+    texts.append(story(person).map(phrase => phrase.text))
+    texts.append(small_talk(person).map(phrase => phrase.text))
+  }
+
+  for aside in asides {
+    for words in aside.needs {
+      expect (words, texts.count(it => it.contains(words))) == (words, 1)
+    }
+  }
+}
+
+test "every thought has a reply from each talker, and from whoever it reminds" {
+  for thought in thoughts {
+    for person in passengers {
+      if person == :quiet and thought.reminds != :quiet { continue }
+      expect thought.reply_by(person)?.ends_with(".") == true
+    }
+
+    expect (thought.pickup is none) == (thought.reminds == :quiet)
+  }
+}
+
+test "the quiet passenger asks no questions, since she has no replies to most answers" {
+  expect story(:quiet).all(phrase => phrase.cadence != :question)
+}

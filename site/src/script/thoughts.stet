@@ -1,0 +1,189 @@
+// The things that it occurs to you to say, and all that the others might say back.
+import ../rules/cast { Person }
+import ../rules/route { Leg }
+
+// As a change of subject, a thought reminds one passenger of their story, and they take it up
+// with `pickup`, unless they're too shy. As an answer, it gets a reply from whoever you answered.
+pub data Thought {
+  text: Text,
+  reminds: Person,
+  from_leg: Leg = 0,
+  pickup: Text? = none,
+  replies: List<(Person, Text)>,
+}
+
+pub fn Thought.reply_by(self, person: Person) -> Text? {
+  @replies.first_where(reply => reply.0 == person)?.1
+}
+
+// They occur to you in this order, as far as the company allows.
+pub const thoughts: List<Thought> = [
+  Thought {
+    text: "Everyone gets it wrong the first time.",
+    reminds: :teo,
+    pickup: "Getting it wrong, I can do that.",
+    replies: [
+      (:pomfret, "Some of us make a career of it."),
+      (:teo, "This was more like the four hundredth."),
+      (:captain, "At sea you don't get a second."),
+      (:adair, "That's what the little rubber stamp is for."),
+    ],
+  },
+  Thought {
+    text: "You get what you pay for.",
+    reminds: :pomfret,
+    pickup: "You don't, you know. Not always.",
+    replies: [
+      (:pomfret, "I used to have that on my card."),
+      (:teo, "Well, I was taught for free."),
+      (:captain, "The fare was ninepence, so that's about right."),
+      (:adair, "Not at second class, dear."),
+    ],
+  },
+  Thought {
+    text: "It runs in families, that sort of thing.",
+    reminds: :teo,
+    pickup: "It really does, in mine.",
+    replies: [
+      (:pomfret, "In mine it fairly gallops."),
+      (:teo, "You have no idea how right you are."),
+      (:captain, "My family were all dentists."),
+      (:adair, "So does a nose, and there's no cure for either."),
+    ],
+  },
+  Thought {
+    text: "Worse things happen at sea.",
+    reminds: :captain,
+    pickup: "They do. I was there.",
+    replies: [
+      (:pomfret, "Which is why I stay on the carpet."),
+      (:teo, "That's weirdly comforting, thanks."),
+      (:captain, "This was at sea. Do keep up."),
+      (:adair, "You've never worked a pension day."),
+    ],
+  },
+  Thought {
+    text: "There's a song in that somewhere.",
+    reminds: :teo,
+    pickup: "A song is sort of my whole problem.",
+    replies: [
+      (:pomfret, "Then I shall want ten per cent."),
+      (:teo, "There is. It's only got eight bars."),
+      (:captain, "Sing it and I'll put you off the train."),
+      (:adair, "Oh, I hope it's one with a chorus."),
+    ],
+  },
+  Thought {
+    text: "I blame the weather.",
+    reminds: :captain,
+    pickup: "You don't know what weather is.",
+    replies: [
+      (:pomfret, "So did I, in the official report."),
+      (:teo, "I tried that. We were indoors."),
+      (:captain, "First sensible thing I've heard tonight."),
+      (:adair, "We always did. We had a form for it."),
+    ],
+  },
+  Thought {
+    text: "I'd want it in writing.",
+    reminds: :adair,
+    pickup: "Ah, writing. That's where the trouble starts.",
+    replies: [
+      (:pomfret, "Never in writing. First rule of the trade."),
+      (:teo, "That's what Gran said. She wants to frame it."),
+      (:captain, "It's in the log. The log is rather damp."),
+      (:adair, "It is in writing, dear. That's the difficulty."),
+    ],
+  },
+  Thought {
+    text: "Never trust a salesman.",
+    reminds: :pomfret,
+    pickup: "I heard that. And you're quite right.",
+    replies: [
+      (:pomfret, "No. No, I never have."),
+      (:teo, "Um. There's one sitting just there."),
+      (:captain, "Nor a chart, nor a calm."),
+      (:adair, "They never put enough stamps on."),
+    ],
+  },
+  Thought {
+    text: "Better late than never.",
+    reminds: :adair,
+    pickup: "I do hope that's true.",
+    replies: [
+      (:pomfret, "That is the motto of this railway."),
+      (:teo, "Not in an orchestra, it isn't."),
+      (:captain, "We had that painted on the funnel."),
+      (:adair, "Bless you. I tell myself so every night."),
+    ],
+  },
+  Thought {
+    text: "It's the quiet ones who know.",
+    reminds: :quiet,
+    from_leg: 2,
+    replies: [
+      (:pomfret, "I have often thought that about myself."),
+      (:teo, "Oh, I don't know anything, honestly."),
+      (:captain, "The quiet ones were being sick."),
+      (:adair, "They get the most interesting parcels."),
+      (:quiet, "We don't know. We only listen."),
+    ],
+  },
+  Thought {
+    text: "It's easy to get lost in the dark.",
+    reminds: :captain,
+    pickup: "Dark is nothing. Dark has stars in it.",
+    replies: [
+      (:pomfret, "I once spent a night in a wardrobe that way."),
+      (:teo, "I can do it in daylight, with a map."),
+      (:captain, "I was not lost. Everything else was."),
+      (:adair, "That's why we paint the boxes red."),
+    ],
+  },
+  Thought {
+    text: "Some people can't throw anything away.",
+    reminds: :adair,
+    pickup: "Somebody's been talking about me.",
+    replies: [
+      (:pomfret, "I prefer to call it stock."),
+      (:teo, "You've seen my room, then."),
+      (:captain, "I'd have thrown the purser, gladly."),
+      (:adair, "It isn't mine to throw, you see."),
+    ],
+  },
+  Thought {
+    text: "There's always someone listening.",
+    reminds: :quiet,
+    from_leg: 3,
+    replies: [
+      (:pomfret, "That has not been my experience."),
+      (:teo, "Please don't, I get nervous."),
+      (:captain, "There had better be, on my bridge."),
+      (:adair, "Generally me, dear."),
+      (:quiet, "I should like to think so."),
+    ],
+  },
+  Thought {
+    text: "Nobody mends things any more.",
+    reminds: :pomfret,
+    pickup: "Some of us have been meaning to.",
+    replies: [
+      (:pomfret, "It's a question of finding the nerve."),
+      (:teo, "I'm not sure I want it mended."),
+      (:captain, "They didn't then, either."),
+      (:adair, "I do. I've string for every occasion."),
+    ],
+  },
+  Thought {
+    text: "Somebody must know the rest of it.",
+    reminds: :quiet,
+    from_leg: 3,
+    replies: [
+      (:pomfret, "I do, and I am coming to it."),
+      (:teo, "Sorry, yes, there is a bit more."),
+      (:captain, "Somebody does, if you'll let her."),
+      (:adair, "Patience, dear. It's in the post."),
+      (:quiet, "Yes. I suppose somebody must."),
+    ],
+  },
+]
