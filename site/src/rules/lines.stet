@@ -1,0 +1,93 @@
+// What each passenger could say next, given what they've heard. turns.stet decides who gets to.
+import ../script/asides { asides }
+import ../script/retorts
+import ../script/small_talk { small_talk }
+import ../script/stories { story }
+import ../script/thoughts { thoughts }
+import ./cast { Person }
+import ./phrase { Phrase }
+import ./transcript { Transcript, keeps_its_place, refers_only_to_what_was_heard }
+import ./utterance { Line }
+
+pub spec fn is_sayable(record: Transcript, person: Person, line: Line) -> Bool {
+  line.speaker == person
+    and refers_only_to_what_was_heard(record.said, line)
+    and keeps_its_place(record.said, line)
+}
+
+pub fn next_of_story(record: Transcript, person: Person) -> Line? {
+  claim if result is some(line) { is_sayable(record, person, line) }
+
+  place = record.place(person)
+  Line { speaker: person, part: :story(place), phrase: try story(person).get(place) }
+}
+
+pub fn has_story_left(record: Transcript, person: Person) -> Bool {
+  record.place(person) < story(person).size
+}
+
+pub fn next_small_talk(record: Transcript, person: Person) -> Line? {
+  claim if result is some(line) { is_sayable(record, person, line) }
+
+  place = record.said.count(
+    it => not it.is_cut and it.speaker() == person and it.line.part is :small_talk(_)
+  )
+  Line { speaker: person, part: :small_talk(place), phrase: try small_talk(person).get(place) }
+}
+
+// The first aside that the person has yet to make, and has heard enough to.
+pub fn next_aside(record: Transcript, person: Person) -> Line? {
+  claim if result is some(line) { is_sayable(record, person, line) }
+
+  for number, aside in asides {
+    if aside.speaker != person or record.said.any(it => it.line.part == :aside(number)) { continue }
+    refers_to = recall_all(record, person, aside.needs) else continue
+    return Line { speaker: person, part: :aside(number), phrase: aside.phrase, refers_to }
+  }
+
+  none
+}
+
+fn recall_all(record: Transcript, person: Person, needs: [Text]) -> List<Int>? {
+  claim if result is some(found) {
+    found.size == needs.size and every at in found { record.has_heard(person, at) }
+  }
+
+  var found = List<Int>()
+  for words in needs { found.push(try record.recall(person, words)) }
+  found
+}
+
+// What the person says to the remark that you've just made, if it calls for anything from them.
+pub fn reply(record: Transcript, person: Person) -> Line? {
+  claim if result is some(line) { is_sayable(record, person, line) }
+
+  at = record.said.size - 1
+  if not record.has_heard(person, at) { return none }
+
+  // Someone who has only just boarded can reply to you, but not about the phrase before.
+  var refers_to: List<Int> = [at], gist: Text? = none
+  if record.said[at].line.refers_to is [before] and record.has_heard(person, before) {
+    refers_to.push(before)
+    gist = record.said[before].line.phrase.gist
+  }
+
+  text = try reply_text(record.said[at].line, person, gist)
+  Line { speaker: person, part: :reply, phrase: Phrase(text), refers_to }
+}
+
+fn reply_text(remark: Line, person: Person, gist: Text?) -> Text? {
+  :remark(number, reading) = remark.part else return none
+  match reading {
+    :answer(asker) if person == asker => thoughts[number].reply_by(person)
+    :change_of_subject(reminded) if person == reminded => {
+      pickup = try thoughts[number].pickup
+      if gist is some(words) { "{retorts.dismissal(person, words)} {pickup}" } else { pickup }
+    }
+    :interruption(victim) if person != victim and person != :quiet => {
+      words = gist else return retorts.baffled(person)
+      retorts.puzzled(person, words, number)
+    }
+    else => none
+  }
+}
