@@ -108,6 +108,22 @@ pub fn Transcript.place(self, person: Person) -> Int { @said.count(it => it.adva
 
 // The line that the person was cut off in, if they have yet to get it out.
 pub fn Transcript.unfinished_line(self, person: Person) -> Line? {
-  latest = try @said.last_where(it => it.speaker() == person)
-  if latest.is_cut { latest.line } else { none }
+  claim every at in 0..@said.size {
+    if @said[at].is_cut and is_latest_by(@said, at, person) { result == @said[at].line }
+  }
+
+  claim if result is some(line) {
+    line.speaker == person
+      and refers_only_to_what_was_heard(@said, line)
+      and keeps_its_place(@said, line)
+  }
+
+  at = try @said.find_last_where(it => it.speaker() == person)
+  if not @said[at].is_cut { return none }
+
+  // The line was in order when it was cut off, and the person has told nothing since.
+  prove may_follow(@said[..at], @said[at])
+  prove @said[at..].count(it => it.advances(person)) == 0
+  prove @said == @said[..at] + @said[at..]
+  @said[at].line
 }

@@ -1,0 +1,177 @@
+// Who speaks next. Everyone with something to say waits for a silence of a certain length, and
+// whoever needs the shortest gets the floor.
+import ./cast { Person, passengers }
+import ./lines { has_story_left, is_sayable }
+import ./route { Leg }
+import ./transcript { Transcript, may_follow, room }
+import ./utterance { Line, Utterance, breath_length, speaking_time }
+
+// `wait` is the silence that someone needs to begin their story unasked, and `rest` is how long
+// they then leave it before they offer more. Likewise for their small talk.
+table Manner | wait: Int | rest: Int | chat_wait: Int | chat_rest: Int {
+  pushy      | 750       | 45_000    | 1000           | 0
+  brisk      | 850       | 50_000    | 1200           | 30_000
+  nervous    | 1500      | 10_000    | 1250           | 35_000
+  shy        | 3200      | 0         | 3200           | 0
+}
+
+table manner(person: Person) -> Manner {
+  :pomfret           => :pushy
+  :captain or :adair => :brisk
+  :teo               => :nervous
+  :quiet or :you     => :shy
+}
+
+const reply_wait = 300
+const aside_wait = 650
+const favorite_wait = 900
+
+// Once she has begun, the quiet passenger needs less of a silence to go on.
+const emboldened_wait = 1900
+
+// A talker who meant to rest can bear a silence this long, which is not quite enough for her.
+const reluctant_wait = 2500
+
+// Whoever made the last small talk gives the others this much of a chance.
+const winded_wait = 400
+
+// How much longer everyone waits while the floor is somebody else's.
+const holding_back = 3000
+
+// A silence begins at `since`. The favorite is whoever the company is waiting to hear from.
+pub data Lull { leg: Leg, since: Int, favorite: Person? }
+
+data Bid { line: Line, wait: Int, is_resumed: Bool = false }
+
+pub spec fn is_in_order(record: Transcript, lull: Lull, next: Utterance) -> Bool {
+  may_follow(record.said, next)
+    and next.line.speaker != :you
+    and next.leg == lull.leg
+    and next.start >= lull.since
+    and not next.is_cut
+}
+
+// What will be said next, unless you speak first.
+pub fn next_utterance(record: Transcript, lull: Lull) -> Utterance? {
+  proved require if record.said.last() is some(last) {
+    last.end <= lull.since and last.leg <= lull.leg
+  }
+
+  claim if result is some(next) { is_in_order(record, lull, next) }
+
+  var first: Utterance? = none
+  for person in passengers {
+    invariant if first is some(next) { is_in_order(record, lull, next) }
+
+    if not person.is_aboard(lull.leg) { continue }
+    next = scheduled(bid(record, person, lull) else continue, lull)
+    if first is none or next.start < (first?.start else 0) { first = next }
+  }
+
+  first
+}
+
+// Whether it follows on so closely that even a station has to wait for it.
+pub fn is_pressing(next: Utterance, lull: Lull) -> Bool { next.start - lull.since <= aside_wait }
+
+fn scheduled(offer: Bid, lull: Lull) -> Utterance {
+  start = lull.since + offer.wait
+  breath = if offer.wait == 0 { breath_length } else { 0 }
+  end = start + breath + speaking_time(offer.line, offer.is_resumed)
+  Utterance { line: offer.line, leg: lull.leg, start, end, breath, is_resumed: offer.is_resumed }
+}
+
+fn bid(record: Transcript, person: Person, lull: Lull) -> Bid? {
+  claim if result is some(offer) { is_sayable(record, person, offer.line) and offer.wait >= 0 }
+  claim if record.unfinished_line(person) is some(line) {
+    result is some(offer) and offer.line == line and offer.wait >= room
+  }
+
+  deference = if holds_back(record, person, lull.favorite) { holding_back } else { 0 }
+  if record.unfinished_line(person) is some(line) {
+    return Bid { line, wait: max(room, manner(person).wait) + deference, is_resumed: true }
+  }
+
+  if continuation(record, person) is some(line) { return Bid { line, wait: 0 } }
+  if lines.reply(record, person) is some(line) {
+    // The talkers take it in turns to be the quickest.
+    return Bid { line, wait: reply_wait + 10 * ((record.said.size + Int(person)) % 4) }
+  }
+
+  if lines.next_aside(record, person) is some(line) { return Bid { line, wait: aside_wait } }
+  offer = try new_turn(record, person, lull)
+  Bid { ..offer, wait: offer.wait + deference }
+}
+
+// The rest of a turn that the person is in the middle of.
+fn continuation(record: Transcript, person: Person) -> Line? {
+  last = try record.said.last()
+  if last.speaker() != person or last.line.phrase.falls() { return none }
+  if last.line.part is :story(_) { return lines.next_of_story(record, person) }
+  lines.next_small_talk(record, person)
+}
+
+// More of the person's story or some small talk, whichever they'd come out with sooner.
+fn new_turn(record: Transcript, person: Person, lull: Lull) -> Bid? {
+  telling = lines.next_of_story(record, person)
+    .map(line => Bid { line, wait: story_wait(record, person, lull) })
+  chat = lines.next_small_talk(record, person) else return telling
+  wait = small_talk_wait(record, person, lull)
+  if telling is some(offer) and offer.wait <= wait { offer } else { Bid { line: chat, wait } }
+}
+
+fn story_wait(record: Transcript, person: Person, lull: Lull) -> Int {
+  if person == :quiet {
+    return if record.place(person) > 0 and lull.favorite == person {
+      emboldened_wait
+    } else {
+      manner(person).wait
+    }
+  }
+
+  if lull.favorite == person { return favorite_wait }
+  last = record.said.last_where(it => it.advances(person))?.end
+  if has_rested(last, manner(person).rest, lull) { manner(person).wait } else { reluctant_wait }
+}
+
+fn small_talk_wait(record: Transcript, person: Person, lull: Lull) -> Int {
+  last =
+    record.said.last_where(it => it.speaker() == person and it.line.part is :small_talk(_))?.end
+  if not has_rested(last, manner(person).chat_rest, lull) { return reluctant_wait }
+  is_winded = record.said.last()?.line.speaker == person
+  manner(person).chat_wait + (if is_winded { winded_wait } else { 0 })
+}
+
+fn has_rested(last: Int?, rest: Int, lull: Lull) -> Bool {
+  stopped_at = last else return true
+  lull.since - stopped_at >= rest
+}
+
+// Everyone waits for the favorite, except that Mr. Pomfret doesn't notice the quiet passenger
+// drawing breath until he has either told his own story or been cut short.
+fn holds_back(record: Transcript, person: Person, favorite: Person?) -> Bool {
+  awaited = favorite else return false
+  is_oblivious = person == :pomfret
+    and awaited == :quiet
+    and record.place(:quiet) == 0
+    and has_story_left(record, person)
+    and record.unfinished_line(person) is none
+  awaited != person and not is_oblivious
+}
+
+// Whom the company is waiting for, once the last thing in the transcript has been said. You can
+// give someone the floor, and they keep it until they ask a question or finish their story.
+pub fn next_favorite(record: Transcript, favorite: Person?, leg: Leg) -> Person? {
+  last = try record.said.last()
+  awaited = match last.line.part {
+    :remark(_, :answer(person)) | :remark(_, :change_of_subject(person)) => person
+    :story(_) if last.speaker() == :quiet => Person.quiet
+    :story(_) if last.speaker() == favorite and last.line.phrase.cadence != :question =>
+      last.speaker()
+    :small_talk(_) if last.speaker() == favorite => last.speaker()
+    :reply | :aside(_) => try favorite
+    else => return none
+  }
+
+  if awaited.is_aboard(leg) and has_story_left(record, awaited) { awaited } else { none }
+}
