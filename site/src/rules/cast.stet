@@ -3,12 +3,12 @@ import ./route { Leg }
 
 // `boards` and `leaves` are stations' numbers, and `beat` is how long a syllable takes.
 pub table Person | title: Str      | boards: Int | leaves: Int | beat: Int | resuming: Str {
-  pomfret        | "Mr. Pomfret"   | 0           | 4           | 190       | "As I was saying…"
-  teo            | "Teo"           | 0           | 3           | 180       | "Um, so, anyway…"
-  captain        | "Captain Ruane" | 1           | 4           | 210       | "If I may…"
-  adair          | "Mrs. Adair"    | 2           | 4           | 185       | "Where was I?"
-  quiet          | "The quiet one" | 0           | 4           | 225       | "I was only saying…"
-  you            | "You"           | 0           | 4           | 185       | ""
+  pomfret        | "Mr. Pomfret"   | 0           | 4           | 205       | "As I was saying…"
+  teo            | "Teo"           | 0           | 3           | 195       | "Um, so, anyway…"
+  captain        | "Captain Ruane" | 1           | 4           | 220       | "If I may…"
+  adair          | "Mrs. Adair"    | 2           | 4           | 200       | "Where was I?"
+  quiet          | "The quiet one" | 0           | 4           | 240       | "I was only saying…"
+  you            | "You"           | 0           | 4           | 200       | ""
 }
 
 pub const passengers: List<Person> = [:pomfret, :teo, :captain, :adair, :quiet]

@@ -17,10 +17,10 @@ pub table Station | title: Str      | time: Str {
 }
 
 pub table running_time(leg: Leg) -> Int {
-  0 => 55_000
-  1 => 75_000
-  2 => 85_000
-  3 => 85_000
+  0 => 50_000
+  1 => 65_000
+  2 => 70_000
+  3 => 95_000
 }
 
 pub fn origin(leg: Leg) -> Station { Station.all[leg] }

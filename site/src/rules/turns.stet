@@ -10,7 +10,7 @@ import ./utterance { Line, Utterance, breath_length, speaking_time }
 // they then leave it before they offer more. Likewise for their small talk.
 table Manner | wait: Int | rest: Int | chat_wait: Int | chat_rest: Int {
   pushy      | 750       | 45_000    | 1000           | 0
-  brisk      | 850       | 50_000    | 1200           | 30_000
+  brisk      | 850       | 40_000    | 1200           | 30_000
   nervous    | 1500      | 10_000    | 1250           | 35_000
   shy        | 3200      | 0         | 3200           | 0
 }
@@ -31,6 +31,9 @@ const emboldened_wait = 1900
 
 // A talker who meant to rest can bear a silence this long, which is not quite enough for her.
 const reluctant_wait = 2500
+
+// One whose question went unanswered goes on only when the small talk has run out.
+const discouraged_wait = 2900
 
 // Whoever made the last small talk gives the others this much of a chance.
 const winded_wait = 400
@@ -130,8 +133,15 @@ fn story_wait(record: Transcript, person: Person, lull: Lull) -> Int {
   }
 
   if lull.favorite == person { return favorite_wait }
+  if is_discouraged(record, person) { return discouraged_wait }
   last = record.said.last_where(it => it.advances(person))?.end
   if has_rested(last, manner(person).rest, lull) { manner(person).wait } else { reluctant_wait }
+}
+
+// A story that has stopped at a question needs someone to show an interest. Mr. Pomfret's doesn't.
+pub fn is_discouraged(record: Transcript, person: Person) -> Bool {
+  person != :pomfret
+    and record.said.last_where(it => it.advances(person))?.line.phrase.cadence == :question
 }
 
 fn small_talk_wait(record: Transcript, person: Person, lull: Lull) -> Int {

@@ -18,7 +18,9 @@ pub const asides: List<Aside> = [
     "stopped me at the fifth note",
     "playing it flat",
   ]),
-  aside(:adair, "You could have posted [that suitcase], you know.", ["the brown suitcase"]),
+  aside(:adair, "You could have posted [that suitcase], you know.", [
+    "the brown suitcase", "give it back",
+  ]),
   aside(
     :pomfret,
     "Did you say [one sour note]? How warm it is in here.",
@@ -31,7 +33,7 @@ pub const asides: List<Aside> = [
     ["I landed forty-two", "the night my mum was born"],
     connection: "Teo found out who brought his mother ashore.",
   ),
-  aside(:captain, "Tell [your gran] she still owes me one fare.", ["I think that's my mum"]),
+  aside(:captain, "Then your family owes me [one fare].", ["I think that's my mum"]),
   aside(
     :captain,
     "To Whoever Was Playing. I licked [that stamp] myself.",
@@ -47,13 +49,13 @@ pub const asides: List<Aside> = [
   aside(
     :adair,
     "Then I have [a letter] for you, dear. Sorry it's late.",
-    ["supposed that nobody heard", "addressed To Whoever Was Playing"],
+    ["supposed that nobody heard", "played until morning", "addressed To Whoever Was Playing"],
     connection: "The letter was delivered, forty years late.",
   ),
   aside(
     :pomfret,
     "Madam, [the suitcase] is yours. That piano was faulty.",
-    ["supposed that nobody heard", "the brown suitcase"],
+    ["supposed that nobody heard", "grew up in the lighthouse", "the brown suitcase"],
     connection: "The keeper's daughter got her father's money back.",
   ),
   aside(:quiet, "Oh, no. It had [a lovely tone].", ["That piano was faulty"]),

@@ -63,6 +63,12 @@ const opinions = phrases([
   "I once sold [a harmonium] by accident,",
   "the man had only asked for [directions].",
 
+  "I have always been quick with [foreign languages],",
+  "it's simply a matter of speaking up.",
+
+  "They say [travel] broadens the mind,",
+  "but I've been everywhere and I've noticed nothing.",
+
   "Some people can't bear [a silence],",
   "I have never understood it myself.",
 
@@ -109,4 +115,7 @@ const gossip = phrases([
 
   "Somebody once posted [a live goose],",
   "second class, poor thing.",
+
+  "I like to look in at [the lit windows],",
+  "and guess who owes whom [a birthday card].",
 ])

@@ -1,0 +1,159 @@
+// One night on the train. Only two things change it: time passes, or you press to speak. Nothing
+// is random, so the times of your presses decide all that happens.
+import ./cast { Person }
+import ./mind { Mind }
+import ./remark { remark }
+import ./route { stop_length }
+import ./train { Train }
+import ./transcript { Transcript, may_follow }
+import ./turns { Lull }
+import ./utterance { Utterance, speaking_time }
+
+// `next` is being spoken if it has started, and otherwise it's what will break the silence.
+pub type Journey {
+  pub readonly now: Int = 0,
+  pub readonly train: Train = Train {},
+  pub readonly record: Transcript = Transcript(),
+  pub readonly next: Utterance? = none,
+  pub readonly favorite: Person? = none,
+  pub readonly mind: Mind = Mind {},
+  pub readonly presses: List<Int> = [],
+}
+  claim if @next is some(next) {
+    may_follow(@record.said, next)
+      and next.leg == @train.leg
+      and not next.is_cut
+      and @now <= next.end
+  }
+  claim if @record.said.last() is some(last) { last.end <= @now and last.leg <= @train.leg }
+
+pub fn Journey.new() -> Journey {
+  var journey = Journey {}
+  journey.next = turns.next_utterance(journey.record, journey.lull())
+  journey
+}
+
+pub fn Journey.is_over(self) -> Bool { @train.has_arrived(@now) }
+
+pub fn Journey.speaking(self) -> read Utterance? {
+  if @next is some(next) and next.start <= @now { next } else { none }
+}
+
+pub fn Journey.can_speak(self) -> Bool {
+  @mind.held is some(held)
+    and not held.is_ready
+    and @now < held.stale_at
+    and not @train.is_in_station(@now)
+    and @speaking()?.line.speaker != :you
+}
+
+// Lets time pass. The night is the same however it's cut into steps.
+pub fn Journey.advance_to(edit self, time: Int) {
+  while @next_event() is some(at) and at <= time {
+    @now = at
+    @mind.forget_if_stale(at)
+    @move_on()
+  }
+
+  @now = max(@now, time)
+  @mind.forget_if_stale(@now)
+}
+
+// If someone's pitch is falling, you let them finish. At any other point you cut them off.
+pub fn Journey.speak(edit self) {
+  claim if not old @can_speak() { identical(self, old self) }
+  claim if old @can_speak() and old @next is some(current) and current.start <= old @now {
+    if current.is_finishing(old @now) {
+      @record.said == old @record.said and @next == old @next
+    } else {
+      @record.said == old @record.said + [Utterance { ..current, end: old @now, is_cut: true }]
+    }
+  }
+
+  // Speaking into a silence cuts nobody off.
+  claim if old @speaking() is none { @record.said == old @record.said }
+
+  if not @can_speak() { return }
+  @presses.push(@now)
+  if @next is some(current) and current.start <= @now {
+    if current.is_finishing(@now) {
+      if edit @mind.held is some(held) { held.is_ready = true }
+      return
+    }
+
+    @record.add(Utterance { ..current, end: @now, is_cut: true })
+  }
+
+  @next = none
+  @begin_remark()
+}
+
+// The same night, as it was at an earlier time.
+pub fn Journey.rewound_to(self, time: Int) -> Journey {
+  replay(@presses.filter(press => press < time), time)
+}
+
+pub fn replay(presses: [Int], until: Int) -> Journey {
+  var journey = Journey()
+  for press in presses {
+    journey.advance_to(press)
+    journey.speak()
+  }
+
+  journey.advance_to(until)
+  journey
+}
+
+// When the next phrase ends. If nobody has anything left to say, it's when the train is due.
+fn Journey.next_event(self) -> Int? {
+  if @next is some(next) { return next.end }
+  if @train.arrival is none { max(@now, @train.due()) } else { none }
+}
+
+fn Journey.lull(self) -> Lull {
+  Lull { leg: @train.leg, since: max(@now, @train.under_way), favorite: @favorite }
+}
+
+fn Journey.move_on(edit self) {
+  proved require if @next is some(next) { next.end == @now }
+
+  if @next.take() is some(finished) {
+    @record.add(finished)
+    @favorite = turns.next_favorite(@record, @favorite, @train.leg)
+  }
+
+  if @mind.held?.is_ready == true { @begin_remark() } else { @open_the_floor() }
+}
+
+fn Journey.begin_remark(edit self) {
+  proved require @next is none
+
+  held = @mind.held else return
+  line = remark(@record, held.id, @train.leg) else panic("a thought comes only after a phrase")
+  end = @now + speaking_time(line, false)
+  @next = Utterance { line, leg: @train.leg, start: @now, end }
+  @mind.spend(end)
+}
+
+// A station waits for the end of a turn, so the train may be a few seconds late.
+fn Journey.open_the_floor(edit self) {
+  proved require @next is none
+
+  planned = turns.next_utterance(@record, @lull())
+  is_pressing = planned is some(next) and turns.is_pressing(next, @lull())
+  if @now >= @train.due() and not is_pressing { return @stop() }
+  @next = planned
+  if @record.last_heard() == @record.said.size - 1 { @mind.wander(@record, @train.leg, @now) }
+}
+
+fn Journey.stop(edit self) {
+  proved require @next is none
+
+  @train.stop(@now)
+  if @train.arrival is not none { return @mind.spend(@now, was_said: false) }
+
+  // You can't speak over the doors, so a thought keeps until they're shut.
+  if edit @mind.held is some(held) { held.stale_at += stop_length }
+  if @favorite is some(person) and not person.is_aboard(@train.leg) { @favorite = none }
+  @next = turns.next_utterance(@record, @lull())
+}

@@ -1,0 +1,144 @@
+// The opening, if you say nothing, with times in seconds. Your first thought comes at 5.6.
+//   3.3 to 5.6    Pomfret: All my life I have travelled in pianos,
+//   5.6 to 9.0    and I only ever lost sleep over one sale,
+//   9.0 to 11.7   which was a green upright, for a lighthouse.
+//   13.0 to 17.7  Teo, about his cello
+import ../script/stories { story }
+import ./cast { passengers }
+import ./nights { best_night, end_of_night }
+
+fn texts(journey: Journey) -> List<Text> {
+  journey.record.said.map(
+    it => "{it.speaker().name}{if it.is_cut { " (cut)" } else { "" }}: {it.text()}"
+  )
+}
+
+fn places(journey: Journey) -> List<Int> { passengers.map(person => journey.record.place(person)) }
+
+test "pressing as the pitch falls lets the speaker finish, and then you come in at once" {
+  night = replay([11_743 - 900], 20_000)
+  expect texts(night)[2..5] == [
+    "pomfret: which was a green upright, for a lighthouse.",
+    "you: Everyone gets it wrong the first time.",
+    "teo: Not a green upright, but… Getting it wrong, I can do that.",
+  ]
+  expect night.record.said[3].start == 11_743
+}
+
+test "pressing just before the pitch falls cuts the speaker off, and they resume later" {
+  said = texts(replay([11_743 - 901], 50_000))
+  expect said[2..5] == [
+    "pomfret (cut): which was a green upright, for a lighthouse.",
+    "you: Everyone gets it wrong the first time.",
+    "teo: Sorry, is that about one sale? I'm lost.",
+  ]
+  expect said[5..].first_where(it => it.starts_with("pomfret"))
+    == "pomfret: As I was saying… which was a green upright, for a lighthouse."
+}
+
+test "the end of a rising phrase is no opening" {
+  expect replay([8_990], 10_000).record.said[1].is_cut
+}
+
+test "a silence belongs to whoever speaks first" {
+  night = replay([12_900], 20_000)
+  expect night.record.said[3].speaker() == :you and night.record.said[3].start == 12_900
+  expect night.record.said.all(it => not it.is_cut)
+}
+
+test "pressing does nothing with no thought, a stale one, or one that you're already saying" {
+  expect replay([0, 4000, 25_587], 30_000) == replay([], 30_000)
+  expect replay([11_000, 11_100, 12_000], 15_000) == replay([11_000], 15_000)
+}
+
+test "a thought that you've pressed to say is said, even if it goes stale while you wait" {
+  var night = replay([], 11_000)
+  night.speak()
+  if edit night.mind.held is some(held) { held.stale_at = 11_001 }
+  night.advance_to(15_000)
+  expect night.mind.spent.map(it => it.was_said) == [true]
+}
+
+test "you can't speak in a station, and your thought keeps" {
+  var night = Journey()
+  while night.train.leg < 2 { night.advance_to(night.now + 100) }
+  held = night.mind.held else panic("this test needs a thought")
+  expect not night.can_speak() and held.stale_at == held.since + 27_000
+  night.advance_to(night.train.under_way)
+  expect night.can_speak()
+}
+
+test "if you never speak, only Mr. Pomfret finishes, and the quiet passenger stays quiet" {
+  expect places(replay([], end_of_night)) == [15, 0, 9, 6, 0]
+}
+
+test "there's a night on which every story is finished" {
+  expect places(replay(best_night, end_of_night)) == [15, 15, 15, 15, 8]
+}
+
+// The gap between one press and the next.
+type Gap = Int where 0 <= it <= 30
+
+fn times(gaps: [Gap], jitter: u8) -> List<Int> {
+  var all = List<Int>()
+  for gap in gaps { all.push((all.last() else 0) + gap * 1000 + Int(jitter) * 3) }
+  all
+}
+
+test "every night reaches the last station, and each story is heard word for word" (
+  gaps: [Gap; 24],
+  jitter: u8,
+) {
+  presses = times(gaps, jitter)
+  night = replay(presses, max(end_of_night, presses[23]))
+  expect night.is_over() and night.next is none and night.mind.held is none
+  for person in passengers {
+    heard = night.record.said.filter(it => it.advances(person)).map(it => it.line.phrase)
+    expect heard == story(person)[..heard.size]
+  }
+
+  // No thought comes twice, and those that count as said are the ones in the transcript.
+  expect Set.of(night.mind.spent.map(it => it.id)).size == night.mind.spent.size
+  expect night.mind.spent.filter(it => it.was_said).map(it => it.until)
+    == night.record.said.filter(it => it.speaker() == :you).map(it => it.end)
+}
+
+// This reads the words themselves, where the claims only cover what a line says that it refers to.
+test "no reply repeats words that its speaker didn't hear" (gaps: [Gap; 24], jitter: u8) {
+  presses = times(gaps, jitter)
+  said = replay(presses, max(end_of_night, presses[23])).record.said
+  for at, reply in said {
+    if reply.line.part != :reply { continue }
+    heard = said[..at].filter(it => not it.is_cut and it.leg >= reply.speaker().boards)
+    for earlier in said[..at] {
+      gist = earlier.line.phrase.gist else continue
+      if [
+        "about {gist}",
+        "with {gist}.",
+        "on {gist}.",
+        "mind {gist}.",
+        "Not {gist},",
+        "back to {gist}.",
+        "of {gist} like",
+      ].any(echo => reply.text().contains(echo)) {
+        expect heard.any(it => it.text().contains(gist))
+      }
+    }
+  }
+}
+
+test "the frame rate makes no difference, and a rewound night is as it was" (
+  gaps: [Gap; 6],
+  jitter: u8,
+  frame: u8,
+) {
+  var night = Journey(), earlier = Journey()
+  for at, press in times(gaps, jitter) {
+    while night.now < press { night.advance_to(min(night.now + 16 + Int(frame), press)) }
+    if at == 3 and not night.presses.has(press) { earlier = night }
+    night.speak()
+  }
+
+  expect night == replay(night.presses, night.now)
+  expect night.rewound_to(earlier.now) == earlier
+}
