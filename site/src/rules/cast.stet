@@ -13,6 +13,11 @@ pub table Person | title: Str      | boards: Int | leaves: Int | beat: Int | res
 
 pub const passengers: List<Person> = [:pomfret, :teo, :captain, :adair, :quiet]
 
+// What they're called in the middle of a sentence.
+pub fn Person.mention(self) -> Str {
+  if self == :quiet { "the quiet one" } else { @title }
+}
+
 pub fn Person.is_aboard(self, leg: Leg) -> Bool { @boards <= leg < @leaves }
 
 expect passengers.filter(person => person.is_aboard(0)) == [:pomfret, :teo, :quiet]

@@ -2,12 +2,12 @@
 // is random, so the times of your presses decide all that happens.
 import ./cast { Person }
 import ./mind { Mind }
-import ./remark { remark }
+import ./remark { ThoughtId, remark }
 import ./route { stop_length }
 import ./train { Train }
 import ./transcript { Transcript, may_follow }
 import ./turns { Lull }
-import ./utterance { Utterance, speaking_time }
+import ./utterance { Reading, Utterance, speaking_time }
 
 // `next` is being spoken if it has started, and otherwise it's what will break the silence.
 pub type Journey {
@@ -45,6 +45,13 @@ pub fn Journey.can_speak(self) -> Bool {
     and @now < held.stale_at
     and not @train.is_in_station(@now)
     and @speaking()?.line.speaker != :you
+}
+
+// How the thought was taken if you've said it, and the phrase that it followed.
+pub fn Journey.remark_of(self, thought: ThoughtId) -> (Reading, Utterance)? {
+  said = @record.said.first_where(it => it.says(thought)) else try @next
+  :remark(number, reading) = said.line.part else return none
+  if number == thought { (reading, @record.said[said.line.refers_to[0]]) } else { none }
 }
 
 // Lets time pass. The night is the same however it's cut into steps.

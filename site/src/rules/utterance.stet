@@ -60,3 +60,7 @@ pub fn Utterance.is_finishing(self, now: Int) -> Bool {
 pub fn Utterance.advances(self, person: Person) -> Bool {
   not @is_cut and @line.speaker == person and @line.part is :story(_)
 }
+
+pub fn Utterance.says(self, thought: Int) -> Bool {
+  @line.part is :remark(number, _) and number == thought
+}

@@ -1,0 +1,39 @@
+// The page's state: the journey, and the clock that drives it.
+import ./rules/journey { Journey }
+import ./rules/melody { Melody }
+import ./rules/utterance { Utterance }
+
+pub type Phase = boarding | riding | arrived
+
+// A page that stalls for longer than this loses the time, so that you don't miss a phrase.
+const longest_frame = 250.0
+
+pub var phase = Phase.boarding
+pub var journey = Journey()
+
+pub live now = @journey.now
+pub live speaking: Utterance? = @journey.speaking()
+pub live melody: Melody? = @speaking.map(said => Melody(said))
+
+pub fn board() {
+  @journey = Journey()
+  @phase = :riding
+}
+
+pub fn speak() {
+  if @phase == :riding { @journey.speak() }
+}
+
+task ride {
+  run while @phase == :riding
+
+  var time = F64(@journey.now), last_frame = await Window.next_frame()
+  while not @journey.is_over() {
+    frame = await Window.next_frame()
+    time += min(frame - last_frame, longest_frame)
+    last_frame = frame
+    @journey.advance_to(time.to_int() else panic("a frame's time is finite"))
+  }
+
+  @phase = :arrived
+}

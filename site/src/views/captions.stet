@@ -1,0 +1,51 @@
+// What's being said, with the phrase before it for those who read more slowly.
+import ../game
+import ../rules/caption { as_heard, words_spoken }
+import ../rules/melody { Melody }
+import ../rules/utterance { Utterance }
+
+pub view Captions() {
+  live count = game.journey.record.said.size
+  live is_silent = game.speaking is none
+
+  // In a silence, the last phrase stays where it was.
+  live current: Utterance? = if @is_silent {
+    game.journey.record.said.last()
+  } else {
+    game.speaking
+  }
+
+  live before: Utterance? = game.journey.record.said.get(@count - (if @is_silent { 2 } else { 1 }))
+
+  <section class="captions" aria-label="Captions">
+    <p class="before">
+      if @before is some(said) {
+        <span class="who voice-{said.speaker().name}">{said.speaker().title}</span>
+        <span class="words">{as_heard(said)}</span>
+      }
+    </p>
+    <p class="current" class.over={@is_silent}>
+      if @current is some(said) { <Caption said={said} key={said.start}/> }
+    </p>
+    <p class="sr-only" role="log">
+      if game.speaking is some(said) { "{said.speaker().title}: {said.text()}" }
+    </p>
+  </section>
+}
+
+view Caption(said: Utterance) {
+  live melody = Melody(said)
+
+  <span class="who voice-{said.speaker().name}">{said.speaker().title}</span>
+  <span class="words">
+    for position, word in words_spoken(said, @melody, game.now) key position {
+      <span
+        class="word"
+        class.falling={word.is_falling}
+        style.top="{(word.drop * 0.05).round_to(2)}em"
+      >
+        "{word.text} "
+      </span>
+    }
+  </span>
+}

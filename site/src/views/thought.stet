@@ -1,0 +1,88 @@
+// The thought that you're holding, or else what came of the last one.
+import ../game
+import ../rules/caption { as_heard }
+import ../rules/mind { Held, Spent }
+import ../rules/utterance { Reading }
+import ../script/thoughts { thoughts }
+
+pub view ThoughtBar() {
+  live held = game.journey.mind.held
+  live last: Spent? = game.journey.mind.spent.last()
+
+  <section class="thought-bar" aria-label="Your thought">
+    <div class="mind" role="status">
+      if @held is some(held) {
+        <HeldThought held={held} key={held.id}/>
+      } else if @last is some(spent) {
+        <Verdict spent={spent}/>
+      } else {
+        <p class="verdict">"Nothing comes to mind yet. Listen."</p>
+      }
+    </div>
+    <SpeakButton/>
+  </section>
+}
+
+view HeldThought(held: Held) {
+  live thought = thoughts[held.id]
+  live freshness = held.freshness(game.now)
+
+  <div class="thought" class.fading={@freshness < 0.3 and not held.is_ready}>
+    <q>{@thought.text}</q>
+    <small>
+      "It might set off "
+      <b class="voice-{@thought.reminds.name}">{@thought.reminds.mention()}</b>
+    </small>
+    <div class="freshness" style.width="{(@freshness * 100.0).round_to(1)}%"></div>
+  </div>
+}
+
+// How a thought was taken, and after which words.
+pub view Verdict(spent: Spent) {
+  live remark = game.journey.remark_of(spent.id)
+
+  <p class="verdict">
+    if @remark is some((reading, heard)) {
+      <strong class={tone(reading)}>"{describe(reading)} "</strong>
+      <span>"It followed “{as_heard(heard)}”"</span>
+    } else {
+      <strong>"It went stale. "</strong>
+      <span>"You never said “{thoughts[spent.id].text}”"</span>
+    }
+  </p>
+}
+
+fn describe(reading: Reading) -> Text {
+  match reading {
+    :answer(person) => "An answer to {person.mention()}."
+    :interruption(person) => "An interruption of {person.mention()}."
+    :change_of_subject(person) => "A change of subject, toward {person.mention()}."
+  }
+}
+
+fn tone(reading: Reading) -> Literal {
+  match reading {
+    :answer(_) => "answer"
+    :interruption(_) => "interruption"
+    :change_of_subject(_) => "change"
+  }
+}
+
+// It acts as the pointer goes down, since the moment is everything. It's never disabled outright,
+// which would take the focus from it.
+view SpeakButton() {
+  live is_ready = game.journey.mind.held?.is_ready == true
+
+  <button
+    id="speak"
+    class="speak"
+    autofocus
+    aria-label="Speak"
+    aria-disabled={not game.journey.can_speak()}
+    on.pointerdown={if event.button == 0 { game.speak() }}
+    on.click={game.speak()}
+  >
+    if @is_ready { "Next…" } else { "Speak" }
+    <kbd class="wide-only">"Space"</kbd>
+  </button>
+}
