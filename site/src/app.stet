@@ -1,5 +1,6 @@
 import ./game
 import ./views/captions { Captions }
+import ./views/compartment { Compartment }
 import ./views/thought { ThoughtBar }
 
 // Space speaks as it goes down, wherever the focus is. A button would wait for it to come up.
@@ -13,6 +14,7 @@ view Page() {
   <div class="page dark" on.keydown={press(event)}>
     <header class="top"><h1>"A Word In Edgewise"</h1></header>
     <main>
+      <Compartment/>
       if game.phase == :riding {
         <Captions/>
         <ThoughtBar/>
