@@ -41,3 +41,8 @@ html, body { background: var(--night) }
 
 .top { display: flex; align-items: center; gap: 24px; min-height: 56px }
 .top h1 { margin: 0; font-size: 1.25rem; font-style: italic; font-weight: 400; white-space: nowrap }
+
+@media (max-width: 700px) {
+  .page { justify-content: start; padding-inline: 10px }
+  .top { flex-wrap: wrap; gap: 0 8px; justify-content: space-between; padding: 6px 0 4px }
+}

@@ -1,6 +1,9 @@
 import ./game
 import ./views/captions { Captions }
 import ./views/compartment { Compartment }
+import ./views/name_tags { NameTags }
+import ./views/pitch_line { PitchLine }
+import ./views/route_line { RouteLine }
 import ./views/thought { ThoughtBar }
 
 // Space speaks as it goes down, wherever the focus is. A button would wait for it to come up.
@@ -12,11 +15,13 @@ fn press(event: KeyEvent) {
 
 view Page() {
   <div class="page dark" on.keydown={press(event)}>
-    <header class="top"><h1>"A Word In Edgewise"</h1></header>
+    <header class="top"><h1>"A Word In Edgewise"</h1><RouteLine/></header>
     <main>
       <Compartment/>
+      <NameTags/>
       if game.phase == :riding {
         <Captions/>
+        <PitchLine/>
         <ThoughtBar/>
       } else {
         <button class="primary" autofocus on.click={game.board()}>"Take your seat"</button>

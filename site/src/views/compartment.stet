@@ -1,6 +1,10 @@
 // The compartment, seen from its door. The right side is the left side in a mirror.
 import ../game
+import ../rules/cast { Person }
+import ./figure { Figure }
 import ./window { TrainWindow }
+
+const far_to_near: List<Person> = [:you, :quiet, :teo, :adair, :pomfret, :captain]
 
 pub view Compartment() {
   live is_moving = game.phase == :riding and game.journey.train.speed(game.now) > 0.5
@@ -34,6 +38,7 @@ pub view Compartment() {
       <g transform="translate(1200 0) scale(-1 1)"><Side/></g>
       <Luggage/>
       <Table/>
+      for person in far_to_near { <Figure person={person}/> }
     </g>
     <rect width="1200" height="480" fill="url(#gloom)"/>
   </svg>

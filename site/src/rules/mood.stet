@@ -1,0 +1,44 @@
+// What you can tell about someone by looking at them.
+import ./cast { Person }
+import ./journey { Journey }
+import ./lines { has_story_left }
+import ./turns { is_discouraged }
+
+pub table Mood   | caption: Str {
+  not_yet_aboard | "boards later"
+  gone           | "got off"
+  speaking       | "speaking"
+  cut_off        | "needs room to resume"
+  drawing_breath | "drawing breath"
+  awaited        | "has the floor"
+  discouraged    | "left hanging"
+  told           | "story told"
+  listening      | ""
+}
+
+pub fn mood(journey: Journey, person: Person) -> Mood {
+  leg = journey.train.seated_leg(journey.now)
+  if not person.is_aboard(leg) {
+    return if leg < person.boards { :not_yet_aboard } else { :gone }
+  }
+
+  speaker = journey.speaking()?.line.speaker
+  if speaker == person { return :speaking }
+  if person == :you { return :listening }
+  if journey.record.unfinished_line(person) is not none { return :cut_off }
+  if journey.favorite == person {
+    return if speaker is none { :drawing_breath } else { :awaited }
+  }
+
+  if not has_story_left(journey.record, person) { return :told }
+  if is_discouraged(journey.record, person) { :discouraged } else { :listening }
+}
+
+pub fn Mood.is_present(self) -> Bool { self is not :not_yet_aboard | :gone }
+
+// Whom everyone is looking at.
+pub fn center_of_attention(journey: Journey) -> Person? {
+  if journey.speaking() is some(said) { return said.speaker() }
+  if journey.favorite is some(person) { return person }
+  journey.record.said.last()?.line.speaker
+}

@@ -1,0 +1,14 @@
+.pitch-line {
+  display: block;
+  width: 100%;
+  height: 52px;
+  margin-bottom: 8px;
+  mask-image: linear-gradient(to right, transparent, black 25%);
+}
+
+path, polyline { fill: none; stroke-linecap: round; stroke-linejoin: round; vector-effect: non-scaling-stroke }
+.level { stroke: var(--line); stroke-dasharray: 1 6 }
+.tune { stroke: var(--voice); stroke-width: 2 }
+.fall { stroke: var(--brass); stroke-width: 5 }
+.cut { stroke: #ff9583; stroke-width: 3 }
+.tip { stroke: var(--cream); stroke-width: 10 }
