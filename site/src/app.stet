@@ -1,10 +1,14 @@
 import ./game
+import ./sound/loudspeaker { Loudspeaker, WebAudio }
+import ./soundtrack
 import ./views/captions { Captions }
 import ./views/compartment { Compartment }
 import ./views/name_tags { NameTags }
 import ./views/pitch_line { PitchLine }
 import ./views/route_line { RouteLine }
 import ./views/thought { ThoughtBar }
+
+with Loudspeaker = WebAudio {}
 
 // Space speaks as it goes down, wherever the focus is. A button would wait for it to come up.
 fn press(event: KeyEvent) {

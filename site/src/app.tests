@@ -1,7 +1,8 @@
 import test_tabs { css, wait }
-import ./driver { caption, speak_after, take_seat, verdict }
+import ./sound/loudspeaker { Loudspeaker }
+import ./driver { Silent, caption, speak_after, take_seat, verdict }
 
-with test_tabs
+with test_tabs, Loudspeaker = Silent {}
 
 test "captions come a word at a time, under the speaker's name" {
   tab = take_seat()

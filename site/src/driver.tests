@@ -1,5 +1,20 @@
 // Steps that the page tests share. The opening's times are listed in rules/journey.tests.
 import test_tabs { BrowserTab, css, open_tab, wait }
+import ./rules/utterance { Utterance }
+import ./sound/loudspeaker { Loudspeaker }
+import ./sound/piano { Tune }
+
+// It stands in for Web Audio, which the simulated browser lacks.
+pub data Silent {}
+
+pub Silent is Loudspeaker {
+  fn switch_on(self) {}
+  fn say(self, _said: Utterance, _elapsed: Int, _pace: F64) {}
+  fn hush(self) {}
+  fn roll(self, _speed: F64) {}
+  fn play(self, _tune: Tune) {}
+  fn set_muted(self, _is_muted: Bool) {}
+}
 
 pub fn take_seat() -> BrowserTab {
   tab = open_tab("/")

@@ -2,6 +2,7 @@
 import ./rules/journey { Journey }
 import ./rules/melody { Melody }
 import ./rules/utterance { Utterance }
+import ./sound/loudspeaker { Loudspeaker }
 
 pub type Phase = boarding | riding | arrived
 
@@ -16,6 +17,7 @@ pub live speaking: Utterance? = @journey.speaking()
 pub live melody: Melody? = @speaking.map(said => Melody(said))
 
 pub fn board() {
+  Loudspeaker.switch_on()
   @journey = Journey()
   @phase = :riding
 }

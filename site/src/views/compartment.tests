@@ -1,7 +1,8 @@
 import test_tabs { BrowserTab, css, wait }
-import ../driver { speak_after, take_seat }
+import ../sound/loudspeaker { Loudspeaker }
+import ../driver { Silent, speak_after, take_seat }
 
-with test_tabs
+with test_tabs, Loudspeaker = Silent {}
 
 test "a station's sign is in the window only while the train is there" {
   tab = take_seat()

@@ -1,7 +1,8 @@
 import test_tabs { css, wait }
-import ../driver { speak_after, take_seat }
+import ../sound/loudspeaker { Loudspeaker }
+import ../driver { Silent, speak_after, take_seat }
 
-with test_tabs
+with test_tabs, Loudspeaker = Silent {}
 
 test "the line dives seven semitones over the last 900 ms of a turn" {
   tab = take_seat()

@@ -1,7 +1,8 @@
 import test_tabs { css, wait }
-import ../driver { take_seat }
+import ../sound/loudspeaker { Loudspeaker }
+import ../driver { Silent, take_seat }
 
-with test_tabs
+with test_tabs, Loudspeaker = Silent {}
 
 test "halfway to Brack, the train is an eighth of the way along the line" {
   tab = take_seat()

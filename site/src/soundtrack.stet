@@ -1,0 +1,28 @@
+// Keeps the sound in step with the game.
+import ./game
+import ./sound/loudspeaker { Loudspeaker }
+
+live is_riding = game.phase == :riding
+live speed = if @is_riding { game.journey.train.speed(game.now).round_to(2) } else { 0.0 }
+live is_standing = @is_riding and @speed == 0.0 and game.now > 1000
+
+// A new utterance takes the place of the old, which is how one is heard to be cut off.
+task voices {
+  restart on game.speaking, @is_riding
+
+  if not @is_riding { return Loudspeaker.hush() }
+  said = game.speaking else return
+  Loudspeaker.say(said, game.now - said.start, 1.0)
+}
+
+task wheels {
+  restart on @speed
+
+  Loudspeaker.roll(@speed)
+}
+
+task chime {
+  run while @is_standing
+
+  Loudspeaker.play(:chime)
+}
