@@ -24,6 +24,11 @@ html, body { background: var(--night) }
 .voice-quiet { --voice: #c7b5f7 }
 .voice-you { --voice: #f6ead3 }
 
+/* And so has each way that a remark can be taken. */
+.answer { color: #8fd6a0 }
+.interruption { color: #ff9583 }
+.change { color: var(--brass) }
+
 /* The page narrows on a short screen, so that the whole compartment stays in view. */
 .page {
   width: min(100%, 1240px, max(760px, (100dvh - 330px) * 2.5 + 32px));
@@ -41,6 +46,12 @@ html, body { background: var(--night) }
 
 .top { display: flex; align-items: center; gap: 24px; min-height: 56px }
 .top h1 { margin: 0; font-size: 1.25rem; font-style: italic; font-weight: 400; white-space: nowrap }
+.tools { display: flex }
+
+button.primary { border-color: transparent; background: var(--brass); color: #24190a }
+button.large { height: auto; padding: 14px 30px; font: 700 1.25rem/1.2 var(--serif) }
+.switches { display: flex; flex-wrap: wrap; gap: 8px 28px; color: var(--dim) }
+dialog { background: var(--night); border-color: var(--line) }
 
 @media (max-width: 700px) {
   .page { justify-content: start; padding-inline: 10px }

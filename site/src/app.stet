@@ -1,4 +1,10 @@
+// A night train, four talkers, and one thing to say.
+import icons { Icon }
+import site
+import widgets/tooltips { Tooltips }
+import ./commands
 import ./game
+import ./settings
 import ./sound/loudspeaker { Loudspeaker, WebAudio }
 import ./soundtrack
 import ./views/captions { Captions }
@@ -7,29 +13,60 @@ import ./views/name_tags { NameTags }
 import ./views/pitch_line { PitchLine }
 import ./views/route_line { RouteLine }
 import ./views/thought { ThoughtBar }
+import ./views/welcome { PauseDialog, Welcome }
+
+const config = site.Config { base: "./" }
 
 with Loudspeaker = WebAudio {}
 
-// Space speaks as it goes down, wherever the focus is. A button would wait for it to come up.
-fn press(event: KeyEvent) {
-  if event.key != " " or game.phase != :riding { return }
-  event.prevent_default()
-  if not event.repeat { game.speak() }
-}
-
 view Page() {
-  <div class="page dark" on.keydown={press(event)}>
-    <header class="top"><h1>"A Word In Edgewise"</h1><RouteLine/></header>
+  <div class="page dark" on.keydown={commands.press(event)}>
+    <TopBar/>
     <main>
       <Compartment/>
-      <NameTags/>
-      if game.phase == :riding {
-        <Captions/>
-        <PitchLine/>
-        <ThoughtBar/>
-      } else {
-        <button class="primary" autofocus on.click={game.board()}>"Take your seat"</button>
+      match game.phase {
+        :boarding | :arrived => <Welcome/>
+        :riding | :paused => <Conversation/>
       }
     </main>
+    if game.phase == :paused { <PauseDialog/> }
+    <Tooltips/>
   </div>
+}
+
+view Conversation() {
+  <NameTags/>
+  <Captions/>
+  if not settings.is_by_ear { <PitchLine/> }
+  <ThoughtBar/>
+}
+
+view TopBar() {
+  live sound_label = if settings.is_muted { "Turn the sound on" } else { "Turn the sound off" }
+
+  <header class="top">
+    <h1>"A Word In Edgewise"</h1>
+    <RouteLine/>
+    <div class="tools">
+      <button
+        class="icon ghost"
+        aria-label={@sound_label}
+        data-tip={@sound_label}
+        data-tip-keys="M"
+        on.click={settings.toggle_sound()}
+      >
+        <Icon name={if settings.is_muted { icons.volume_x } else { icons.volume_2 }}/>
+      </button>
+      <button
+        class="icon ghost"
+        aria-label="Pause"
+        data-tip="Pause"
+        data-tip-keys="P"
+        disabled={game.phase is :boarding | :arrived}
+        on.click={game.pause()}
+      >
+        <Icon name={icons.pause}/>
+      </button>
+    </div>
+  </header>
 }

@@ -2,9 +2,10 @@
 import ./rules/journey { Journey }
 import ./rules/melody { Melody }
 import ./rules/utterance { Utterance }
+import ./settings
 import ./sound/loudspeaker { Loudspeaker }
 
-pub type Phase = boarding | riding | arrived
+pub type Phase = boarding | riding | paused | arrived
 
 // A page that stalls for longer than this loses the time, so that you don't miss a phrase.
 const longest_frame = 250.0
@@ -17,9 +18,18 @@ pub live speaking: Utterance? = @journey.speaking()
 pub live melody: Melody? = @speaking.map(said => Melody(said))
 
 pub fn board() {
-  Loudspeaker.switch_on()
   @journey = Journey()
+  ride_on()
+}
+
+pub fn ride_on() {
+  Loudspeaker.switch_on()
+  Loudspeaker.set_muted(settings.is_muted)
   @phase = :riding
+}
+
+pub fn pause() {
+  if @phase == :riding { @phase = :paused }
 }
 
 pub fn speak() {
@@ -32,10 +42,18 @@ task ride {
   var time = F64(@journey.now), last_frame = await Window.next_frame()
   while not @journey.is_over() {
     frame = await Window.next_frame()
-    time += min(frame - last_frame, longest_frame)
+    time += min(frame - last_frame, longest_frame) * settings.pace
     last_frame = frame
     @journey.advance_to(time.to_int() else panic("a frame's time is finite"))
   }
 
   @phase = :arrived
+}
+
+// A hidden tab gets no frames, so the talk would stop while the rails played on.
+task pause_when_hidden {
+  run while @phase == :riding
+
+  while Window.is_visible() { await Window.wait_for(["visibilitychange"]) }
+  @phase = :paused
 }

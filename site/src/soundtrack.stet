@@ -1,5 +1,6 @@
 // Keeps the sound in step with the game.
 import ./game
+import ./settings
 import ./sound/loudspeaker { Loudspeaker }
 
 live is_riding = game.phase == :riding
@@ -12,7 +13,7 @@ task voices {
 
   if not @is_riding { return Loudspeaker.hush() }
   said = game.speaking else return
-  Loudspeaker.say(said, game.now - said.start, 1.0)
+  Loudspeaker.say(said, game.now - said.start, settings.pace)
 }
 
 task wheels {
@@ -25,4 +26,10 @@ task chime {
   run while @is_standing
 
   Loudspeaker.play(:chime)
+}
+
+task volume {
+  restart on settings.is_muted
+
+  Loudspeaker.set_muted(settings.is_muted)
 }

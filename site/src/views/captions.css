@@ -24,6 +24,7 @@
 
 .word { position: relative; animation: appear 140ms ease-out }
 .word.falling { color: var(--brass) }
+.by-ear .word { position: static; color: inherit }
 
 @keyframes appear { from { opacity: 0 } }
 

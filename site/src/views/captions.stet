@@ -3,6 +3,7 @@ import ../game
 import ../rules/caption { as_heard, words_spoken }
 import ../rules/melody { Melody }
 import ../rules/utterance { Utterance }
+import ../settings
 
 pub view Captions() {
   live count = game.journey.record.said.size
@@ -17,14 +18,14 @@ pub view Captions() {
 
   live before: Utterance? = game.journey.record.said.get(@count - (if @is_silent { 2 } else { 1 }))
 
-  <section class="captions" aria-label="Captions">
+  <section class="captions" class.by-ear={settings.is_by_ear} aria-label="Captions">
     <p class="before">
       if @before is some(said) {
         <span class="who voice-{said.speaker().name}">{said.speaker().title}</span>
         <span class="words">{as_heard(said)}</span>
       }
     </p>
-    <p class="current" class.over={@is_silent}>
+    <p class="current">
       if @current is some(said) { <Caption said={said} key={said.start}/> }
     </p>
     <p class="sr-only" role="log">

@@ -10,9 +10,6 @@
 
 .verdict { display: grid; margin: 0; max-width: none; color: var(--dim) }
 .verdict span { font-family: var(--serif) }
-.answer { color: #8fd6a0 }
-.interruption { color: #ff9583 }
-.change { color: var(--brass) }
 
 .thought {
   position: relative;

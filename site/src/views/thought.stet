@@ -32,6 +32,7 @@ view HeldThought(held: Held) {
     <small>
       "It might set off "
       <b class="voice-{@thought.reminds.name}">{@thought.reminds.mention()}</b>
+      if game.journey.presses.is_empty() { " · Speak when you hear a voice fall." }
     </small>
     <div class="freshness" style.width="{(@freshness * 100.0).round_to(1)}%"></div>
   </div>

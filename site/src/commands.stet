@@ -1,0 +1,36 @@
+// The keyboard's shortcuts.
+import widgets/shortcuts { Command, Listener }
+import ./game
+import ./settings
+
+pub type Action = speak | pause | ride_on | mute
+
+const mute = Command { id: Action.mute, label: "Turn the sound off or on", keys: "m" }
+
+pub const while_riding: List<Command<Action>> = [
+  Command { id: Action.speak, label: "Speak", keys: "space" },
+  Command { id: Action.pause, label: "Pause", keys: "p" },
+  mute,
+]
+
+fn available(phase: game.Phase) -> List<Command<Action>> {
+  match phase {
+    :riding => while_riding
+    :paused => [Command { id: Action.ride_on, label: "Ride on", keys: "p" }, mute]
+    :boarding | :arrived => [mute]
+  }
+}
+
+var listener = Listener()
+
+// Space speaks as it goes down, wherever the focus is. A button would wait for it to come up.
+pub fn press(event: KeyEvent) {
+  chosen = @listener.press(event, available(game.phase)) else return
+  if event.repeat { return }
+  match chosen {
+    :speak => game.speak()
+    :pause => game.pause()
+    :ride_on => game.ride_on()
+    :mute => settings.toggle_sound()
+  }
+}

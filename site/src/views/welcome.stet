@@ -1,0 +1,60 @@
+// What you're told before you board, and again whenever you pause.
+import widgets/dialog
+import widgets/shortcuts
+import ../commands
+import ../game
+import ../settings { Switches }
+
+pub view Welcome() {
+  <section class="welcome">
+    <div class="pitch">
+      <h2>"Four talkers, one quiet passenger, and you."</h2>
+      <p>
+        "You hold one thought at a time, and it soon goes stale. All you choose is when to say it. "
+        "Listen for a voice to "
+        <em>"fall"</em>
+        ", which means that someone is finishing."
+      </p>
+    </div>
+    <div class="go">
+      <button class="primary large" autofocus on.click={game.board()}>"Take your seat"</button>
+      <small>"About six minutes, and best with sound"</small>
+    </div>
+    <Readings/>
+    <Switches/>
+  </section>
+}
+
+view Readings() {
+  <dl class="readings">
+    <div>
+      <dt class="answer">"After a question, it's an answer"</dt>
+      <dd>"The asker takes heart and goes on with their story. Left hanging, they may not."</dd>
+    </div>
+    <div>
+      <dt class="change">"After a statement, it changes the subject"</dt>
+      <dd>
+        "The floor goes to whoever your thought sets off. If they have it already, you've answered them."
+      </dd>
+    </div>
+    <div>
+      <dt class="interruption">"Before the fall, it's an interruption"</dt>
+      <dd>"The speaker remembers their place, but needs a silence to get back in."</dd>
+    </div>
+  </dl>
+}
+
+pub view PauseDialog() {
+  <dialog.Dialog aria-label="Paused" on.close={game.ride_on()} on.keydown={commands.press(event)}>
+    <div class="paused">
+      <h2>"Held at a signal"</h2>
+      <Readings/>
+      <shortcuts.Sheet commands={commands.while_riding}/>
+      <Switches/>
+      <footer>
+        <button on.click={game.board()}>"Start over"</button>
+        <button class="primary" autofocus on.click={game.ride_on()}>"Ride on"</button>
+      </footer>
+    </div>
+  </dialog.Dialog>
+}
