@@ -9,6 +9,7 @@ import ./sound/loudspeaker { Loudspeaker, WebAudio }
 import ./soundtrack
 import ./views/captions { Captions }
 import ./views/compartment { Compartment }
+import ./views/ending { Ending }
 import ./views/name_tags { NameTags }
 import ./views/pitch_line { PitchLine }
 import ./views/route_line { RouteLine }
@@ -25,8 +26,9 @@ view Page() {
     <main>
       <Compartment/>
       match game.phase {
-        :boarding | :arrived => <Welcome/>
+        :boarding => <Welcome/>
         :riding | :paused => <Conversation/>
+        :arrived => <Ending/>
       }
     </main>
     if game.phase == :paused { <PauseDialog/> }

@@ -1,5 +1,6 @@
 // Steps that the page tests share. The opening's times are listed in rules/journey.tests.
 import test_tabs { BrowserTab, css, open_tab, wait }
+import ./rules/nights { end_of_night }
 import ./rules/utterance { Utterance }
 import ./sound/loudspeaker { Loudspeaker }
 import ./sound/piano { Tune }
@@ -28,6 +29,22 @@ pub fn speak_after(time: Duration) -> BrowserTab {
   tab = take_seat()
   wait(time)
   tab.key_down("space")
+  tab
+}
+
+// Plays a whole night, at a low frame rate to keep it quick.
+pub fn ride_to_the_end(presses: [Int]) -> BrowserTab {
+  tab = open_tab("/")
+  tab.set_frame_rate(5)
+  tab.click("Take your seat")
+  var now = 0
+  for press in presses {
+    wait(Duration.from_ms(press - now))
+    tab.press("space")
+    now = press
+  }
+
+  wait(Duration.from_ms(end_of_night - now))
   tab
 }
 

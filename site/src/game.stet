@@ -24,6 +24,7 @@ pub fn board() {
 
 pub fn ride_on() {
   Loudspeaker.switch_on()
+  Loudspeaker.hush()
   Loudspeaker.set_muted(settings.is_muted)
   @phase = :riding
 }

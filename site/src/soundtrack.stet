@@ -1,5 +1,6 @@
 // Keeps the sound in step with the game.
 import ./game
+import ./rules/outcome { fate }
 import ./settings
 import ./sound/loudspeaker { Loudspeaker }
 
@@ -9,9 +10,9 @@ live is_standing = @is_riding and @speed == 0.0 and game.now > 1000
 
 // A new utterance takes the place of the old, which is how one is heard to be cut off.
 task voices {
-  restart on game.speaking, @is_riding
+  restart on game.speaking, game.phase
 
-  if not @is_riding { return Loudspeaker.hush() }
+  if game.phase == :paused { return Loudspeaker.hush() }
   said = game.speaking else return
   Loudspeaker.say(said, game.now - said.start, settings.pace)
 }
@@ -26,6 +27,14 @@ task chime {
   run while @is_standing
 
   Loudspeaker.play(:chime)
+}
+
+// You only get to hear the tune if she has told you about it.
+task lullaby {
+  run while game.phase == :arrived
+
+  await sleep(1s)
+  if fate(game.journey.record, :quiet) == :finished { Loudspeaker.play(:lullaby) }
 }
 
 task volume {

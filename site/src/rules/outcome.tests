@@ -1,0 +1,32 @@
+import ./journey { replay }
+import ./lines
+import ./nights { best_night, end_of_night }
+import ./samples { append }
+
+test "a silent night finishes one story" {
+  record = replay([], end_of_night).record
+  expect headline(record)
+    == "One talker of four got to the end of a story, and the quiet passenger never spoke."
+  expect fate(record, :teo) == :untold
+  expect fate(record, :adair) == :broken_off("now what would you say about that?")
+}
+
+test "the best night finishes them all, and gets the letter delivered" {
+  record = replay(best_night, end_of_night).record
+  expect headline(record)
+    == "All four talkers got to the end of a story, and the quiet passenger told hers."
+  expect connections(record).has("The letter was delivered, forty years late.")
+}
+
+test "someone who was cut off in their first phrase has spoken, but has no last words" {
+  var record = Transcript()
+  append(
+    edit record,
+    lines.next_of_story(record, :quiet) else panic("she has a story"),
+    0,
+    is_cut: true,
+  )
+  expect fate(record, :quiet) == :broken_off(none)
+  expect headline(record)
+    == "No talker got to the end of a story, and the quiet passenger began to speak."
+}
