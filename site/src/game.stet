@@ -1,6 +1,7 @@
 // The page's state: the journey, and the clock that drives it.
 import ./rules/journey { Journey }
 import ./rules/melody { Melody }
+import ./rules/mind { Spent }
 import ./rules/utterance { Utterance }
 import ./settings
 import ./sound/loudspeaker { Loudspeaker }
@@ -9,6 +10,9 @@ pub type Phase = boarding | riding | paused | arrived
 
 // A page that stalls for longer than this loses the time, so that you don't miss a phrase.
 const longest_frame = 250.0
+
+// Going back to a thought gives you this long to find your bearings.
+const run_up = 2500
 
 pub var phase = Phase.boarding
 pub var journey = Journey()
@@ -19,6 +23,12 @@ pub live melody: Melody? = @speaking.map(said => Melody(said))
 
 pub fn board() {
   @journey = Journey()
+  ride_on()
+}
+
+// Puts the night back to just before you had this thought.
+pub fn go_back_to(thought: Spent) {
+  @journey = @journey.rewound_to(thought.since - run_up)
   ride_on()
 }
 

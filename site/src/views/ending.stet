@@ -1,18 +1,43 @@
 // The last station: whose stories were finished, and what came of them.
+import widgets/tabs
 import ../game
 import ../rules/cast { Person, passengers }
 import ../rules/outcome { fate, possible_connections }
 import ../script/epilogues { epilogue }
 import ./name_tags { StoryBar }
+import ./review { EveryWord, Timing }
+
+table Part   | title: Str {
+  stories    | "The stories"
+  timing     | "Your timing"
+  every_word | "Every word"
+}
 
 pub view Ending() {
+  var part = Part.stories
+
   <section class="ending">
     <header>
       // The heading takes the focus, so that one last press of Space can't start another night.
       <h2 tabindex="-1" autofocus>{outcome.headline(game.journey.record)}</h2>
       <button class="primary large" on.click={game.board()}>"Ride again"</button>
     </header>
-    <Stories/>
+    <tabs.Tabs
+      id="night"
+      aria-label="The night"
+      items={Part.all}
+      selected={@part}
+      on.select={@part = value}
+    >
+      view label(choice) { "{choice.title}" }
+    </tabs.Tabs>
+    <tabs.Panel id="night">
+      match @part {
+        :stories => <Stories/>
+        :timing => <Timing/>
+        :every_word => <EveryWord/>
+      }
+    </tabs.Panel>
   </section>
 }
 

@@ -61,7 +61,7 @@ fn describe(reading: Reading) -> Text {
   }
 }
 
-fn tone(reading: Reading) -> Literal {
+pub fn tone(reading: Reading) -> Literal {
   match reading {
     :answer(_) => "answer"
     :interruption(_) => "interruption"

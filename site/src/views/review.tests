@@ -1,0 +1,38 @@
+import test_tabs { css, wait }
+import ../driver { Silent, ride_to_the_end, verdict }
+import ../sound/loudspeaker { Loudspeaker }
+
+with test_tabs, Loudspeaker = Silent {}
+
+test "an interruption is there in the review, and can be tried again as a change of subject" {
+  tab = ride_to_the_end([10_400])
+  tab.click("Every word")
+  expect tab.texts(css(".every-word p span"))[2..5] == [
+    "which was a green upr—",
+    "Everyone gets it wrong the first time.",
+    "Sorry, is that about one sale? I'm lost.",
+  ]
+  expect tab.texts(css(".every-word h3"))[1] == "00:15, leaving Brack"
+
+  tab.click("Your timing")
+  expect tab.texts(css(".moments strong"))[..2]
+    == ["An interruption of Mr. Pomfret.", "It went stale."]
+  expect tab.count(css(".stave.voice-you rect")) == 1
+  expect tab.attribute(css(".stave.voice-you rect.interruption"), "x") == "10400"
+
+  // That goes back to 3.1 seconds, and his pitch falls from 10.8.
+  tab.click("Try again: Everyone gets it wrong the first time.")
+  wait(8200ms)
+  tab.press("space")
+  wait(1s)
+  expect verdict(tab).starts_with("A change of subject, toward Teo.")
+}
+
+test "going back to a later thought keeps what you did before it" {
+  tab = ride_to_the_end([11_400])
+  tab.click("Your timing")
+  tab.click("Try again: You get what you pay for.")
+  expect verdict(tab).starts_with("A change of subject, toward Teo.")
+  wait(3s)
+  expect tab.texts(css(".thought q")) == ["You get what you pay for."]
+}
