@@ -2,6 +2,7 @@
 import ./cast { Person }
 import ./journey { Journey }
 import ./lines { has_story_left }
+import ./transcript { Transcript }
 import ./turns { is_discouraged }
 
 pub table Mood   | caption: Str {
@@ -31,7 +32,13 @@ pub fn mood(journey: Journey, person: Person) -> Mood {
   }
 
   if not has_story_left(journey.record, person) { return :told }
-  if is_discouraged(journey.record, person) { :discouraged } else { :listening }
+  if is_left_hanging(journey.record, person) { :discouraged } else { :listening }
+}
+
+// A question isn't left hanging until the talk has moved on from it.
+fn is_left_hanging(record: Transcript, person: Person) -> Bool {
+  at = record.last_heard() else return false
+  is_discouraged(record, person) and not record.said[at].advances(person)
 }
 
 pub fn Mood.is_present(self) -> Bool { self is not :not_yet_aboard | :gone }

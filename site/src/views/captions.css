@@ -22,9 +22,11 @@
   white-space: nowrap;
 }
 
+.announcement { grid-column: -2; color: var(--dim); font-style: italic }
 .word { position: relative; animation: appear 140ms ease-out }
 .word.falling { color: var(--brass) }
-.by-ear .word { position: static; color: inherit }
+.by-ear .announcement { grid-column: -2; color: var(--dim); font-style: italic }
+.word { position: static; color: inherit }
 
 @keyframes appear { from { opacity: 0 } }
 

@@ -1,13 +1,28 @@
 // What's being said, with the phrase before it for those who read more slowly.
 import ../game
 import ../rules/caption { as_heard, words_spoken }
+import ../rules/cast { passengers }
 import ../rules/melody { Melody }
+import ../rules/train { Train }
 import ../rules/utterance { Utterance }
 import ../settings
 
+fn announcement(train: Train) -> Text {
+  station = train.station()
+  if station == :skerry { return "Skerry. All change." }
+  var text = "{station.title}, {station.time}."
+  for person in passengers {
+    if train.leg > 0 and person.boards == train.leg { text.add(" {person.title} gets on.") }
+    if person.leaves == train.leg { text.add(" {person.title} gets off.") }
+  }
+
+  text
+}
+
 pub view Captions() {
   live count = game.journey.record.said.size
-  live is_silent = game.speaking is none
+  live is_in_station = game.journey.train.is_in_station(game.now)
+  live is_silent = game.speaking is none and not @is_in_station
 
   // In a silence, the last phrase stays where it was.
   live current: Utterance? = if @is_silent {
@@ -26,8 +41,13 @@ pub view Captions() {
       }
     </p>
     <p class="current">
-      if @current is some(said) { <Caption said={said} key={said.start}/> }
+      if @is_in_station {
+        <span class="announcement">{announcement(game.journey.train)}</span>
+      } else if @current is some(said) {
+        <Caption said={said} key={said.start}/>
+      }
     </p>
+    // A screen reader gets each phrase whole as it begins, since it couldn't keep up word by word.
     <p class="sr-only" role="log">
       if game.speaking is some(said) { "{said.speaker().title}: {said.text()}" }
     </p>

@@ -1,6 +1,6 @@
-import test_tabs { BrowserTab, css, wait }
+import test_tabs { BrowserTab, becomes_true, css, wait }
 import ../sound/loudspeaker { Loudspeaker }
-import ../driver { Silent, speak_after, take_seat }
+import ../driver { Silent, caption, speak_after, take_seat }
 
 with test_tabs, Loudspeaker = Silent {}
 
@@ -35,4 +35,33 @@ test "only the speaker's mouth moves" {
   tab = take_seat()
   wait(14s)
   expect tab.count(css(".mouth")) == 1 and tab.count(css(".is-teo .mouth")) == 1
+}
+
+test "each stop is announced, with who gets on or off" {
+  tab = take_seat()
+  tab.set_frame_rate(4)
+  var announced = Set<Text>()
+  while tab.count(css(".ending")) == 0 {
+    for text in tab.texts(css(".announcement")) { announced.add(text) }
+    wait(2s)
+  }
+
+  expect announced == Set.of<Text>([
+    "Marlow Cross, 22:40.",
+    "Brack, 00:15. Captain Ruane gets on.",
+    "Tarn Junction, 02:05. Mrs. Adair gets on.",
+    "Coldharbor, 04:10. Teo gets off.",
+    "Skerry. All change.",
+  ])
+}
+
+test "Teo is left hanging only once someone else has talked past his question" {
+  tab = speak_after(11_300ms)
+  expect tag(tab, "teo") == "off at Coldharbor"
+  expect becomes_true(10s, () => tag(tab, "teo") == "drawing breath")
+  expect becomes_true(30s, () => caption(tab).ends_with("say to that?"))
+  wait(1s)
+  expect tag(tab, "teo") == "off at Coldharbor"
+  wait(4s)
+  expect tag(tab, "teo") == "left hanging"
 }

@@ -89,7 +89,7 @@ pub view Crown(person: Person) {
     }
     :quiet => <path
       class="hair"
-      d="M-41 6 q-8 -54 42 -53 q38 0 40 38 q-18 -8 -26 -22 q-12 22 -40 26 l-6 16Z"
+      d="M-41 6 q-8 -54 42 -53 q38 0 40 38 q-18 -8 -26 -22 q-16 12 -46 16 l-2 26Z"
     />
     :you => {
       <path fill="#3f7f86" d="M-40 -24 q0 -40 41 -40 t40 40Z"/>

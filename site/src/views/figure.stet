@@ -20,7 +20,7 @@ table seat(person: Person) -> Seat {
 fn gaze(person: Person, target: Person?) -> F64 {
   other = target else return 0.6
   if other == person { return 0.5 }
-  ((seat(other).x - seat(person).x) * seat(person).facing / 220.0).clamp(-0.7, 1.0)
+  ((seat(other).x - seat(person).x) * seat(person).facing / 220.0).clamp(-0.4, 1.0)
 }
 
 fn mouth_opening(person: Person) -> F64 {

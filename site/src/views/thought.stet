@@ -1,6 +1,8 @@
 // The thought that you're holding, or else what came of the last one.
 import ../game
 import ../rules/caption { as_heard }
+import ../rules/cast { Person }
+import ../rules/lines { has_story_left }
 import ../rules/mind { Held, Spent }
 import ../rules/utterance { Reading }
 import ../script/thoughts { thoughts }
@@ -25,17 +27,27 @@ pub view ThoughtBar() {
 
 view HeldThought(held: Held) {
   live thought = thoughts[held.id]
-  live freshness = held.freshness(game.now)
+
+  // It keeps while the train is in a station.
+  live freshness = held.freshness(max(game.now, game.journey.train.under_way))
 
   <div class="thought" class.fading={@freshness < 0.3 and not held.is_ready}>
     <q>{@thought.text}</q>
     <small>
-      "It might set off "
-      <b class="voice-{@thought.reminds.name}">{@thought.reminds.mention()}</b>
+      <Prospect person={@thought.reminds}/>
       if game.journey.presses.is_empty() { " · Speak when you hear a voice fall." }
     </small>
     <div class="freshness" style.width="{(@freshness * 100.0).round_to(1)}%"></div>
   </div>
+}
+
+// Whom the thought would hand the floor to, as a change of subject.
+view Prospect(person: Person) {
+  live is_aboard = person.is_aboard(game.journey.train.leg)
+
+  if @is_aboard { "It might set off " } else { "It would have set off " }
+  <b class="voice-{person.name}">{person.mention()}</b>
+  if not has_story_left(game.journey.record, person) { ", whose story is told" }
 }
 
 // How a thought was taken, and after which words.

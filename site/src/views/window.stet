@@ -103,10 +103,10 @@ view Platform(name: Str, offset: F64) {
       <rect x={x - 3} y="16" width="6" height="184" fill="#2b2238"/>
       <circle cx={x} cy="44" r="8" fill="#ffe2a0"/>
     }
-    <path fill="#2b2238" d="M110 16 h3 v52 h-3Z M237 16 h3 v52 h-3Z"/>
+    <path fill="#2b2238" d="M110 16 h3 v30 h-3Z M237 16 h3 v30 h-3Z"/>
     <rect
       x="85"
-      y="64"
+      y="40"
       width="180"
       height="36"
       rx="5"
@@ -114,6 +114,6 @@ view Platform(name: Str, offset: F64) {
       stroke="#8c2f2f"
       stroke-width="3"
     />
-    <text class="station-sign" x="175" y="88">{name}</text>
+    <text class="station-sign" x="175" y="64">{name}</text>
   </g>
 }
