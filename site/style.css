@@ -31,7 +31,7 @@ html, body { background: var(--night) }
 
 /* The page narrows on a short screen, so that the whole compartment stays in view. */
 .page {
-  width: min(100%, 1240px, max(760px, (100dvh - 330px) * 2.5 + 32px));
+  width: min(100%, 1240px, max(880px, (100dvh - 330px) * 2.5 + 32px));
   min-height: 100dvh;
   margin: 0 auto;
   padding: 0 16px 12px;
@@ -54,6 +54,7 @@ button.large { height: auto; padding: 14px 30px; font: 700 1.25rem/1.2 var(--ser
 dialog { background: var(--night); border-color: var(--line) }
 
 @media (max-width: 700px) {
+  main { flex: 1; display: flex; flex-direction: column }
   .page { justify-content: start; padding-inline: 10px }
   .top { flex-wrap: wrap; gap: 0 8px; justify-content: space-between; padding: 6px 0 4px }
 }

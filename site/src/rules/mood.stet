@@ -6,10 +6,10 @@ import ./transcript { Transcript }
 import ./turns { is_discouraged }
 
 pub table Mood   | caption: Str {
-  not_yet_aboard | "boards later"
+  not_yet_aboard | "on at"
   gone           | "got off"
   speaking       | "speaking"
-  cut_off        | "needs room to resume"
+  cut_off        | "waiting for room"
   drawing_breath | "drawing breath"
   awaited        | "has the floor"
   discouraged    | "left hanging"

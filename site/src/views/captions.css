@@ -23,6 +23,7 @@
 }
 
 .announcement { grid-column: -2; color: var(--dim); font-style: italic }
+.long { font-size: 0.8em }
 .word { position: relative; animation: appear 140ms ease-out }
 .word.falling { color: var(--brass) }
 .by-ear .announcement { grid-column: -2; color: var(--dim); font-style: italic }
@@ -30,9 +31,12 @@
 
 @keyframes appear { from { opacity: 0 } }
 
+@media (max-height: 520px) and (min-width: 701px) { .captions { padding-top: 2px } }
+
 @media (max-width: 700px) {
   .before, .current { grid-template-columns: 1fr; align-content: start }
-  .before { height: 4.4rem; font-size: 1rem; line-height: 1.3 }
-  .current { min-height: 7rem }
+  .before { display: block; height: 2.6rem; overflow: hidden; font-size: 0.95rem; line-height: 1.3 }
+  .before .who { margin-right: 8px }
+  .current { min-height: 5.6rem; padding-top: 4px }
   .who { text-align: left }
 }

@@ -58,7 +58,7 @@ view Caption(said: Utterance) {
   live melody = Melody(said)
 
   <span class="who voice-{said.speaker().name}">{said.speaker().title}</span>
-  <span class="words">
+  <span class="words" class.long={said.text().size > 60}>
     for position, word in words_spoken(said, @melody, game.now) key position {
       <span
         class="word"

@@ -6,6 +6,10 @@
 .tufting { stroke: #63202b; stroke-width: 4 }
 .rack { fill: none; stroke: #b98c42; stroke-width: 3.5; stroke-linejoin: round }
 
+/* A short screen loses the floor and the ceiling. A phone on its side has only the faces. */
+@media (min-width: 701px) { .compartment { max-height: calc(100dvh - 300px) } }
+@media (max-height: 520px) { .compartment { max-height: max(110px, 100dvh - 250px) } }
+
 .carriage { animation: sway 1.6s ease-in-out infinite paused }
 .moving .carriage { animation-play-state: running }
 

@@ -17,7 +17,7 @@ fn tag(tab: BrowserTab, person: Str) -> Text { tab.texts(css(".tag.voice-{person
 
 test "the captain's seat is empty until the train stands at Brack" {
   tab = take_seat()
-  expect tag(tab, "captain") == "boards at Brack" and tag(tab, "teo") == "off at Coldharbor"
+  expect tag(tab, "captain") == "on at Brack" and tag(tab, "teo") == "off at Coldharbor"
   expect tab.count(css(".figure.absent")) == 2
   wait(62s)
   expect tab.count(css(".figure.absent")) == 1 and tab.count(css(".is-adair.absent")) == 1
@@ -26,7 +26,7 @@ test "the captain's seat is empty until the train stands at Brack" {
 test "the tags show who was cut off, and their story's bar stops short of that phrase" {
   tab = speak_after(10_200ms)
   wait(1s)
-  expect tag(tab, "pomfret") == "needs room to resume" and tag(tab, "you") == "speaking"
+  expect tag(tab, "pomfret") == "waiting for room" and tag(tab, "you") == "speaking"
   expect tab.attribute(css(".voice-pomfret .story-bar"), "aria-valuenow") == "2"
   expect tab.attribute(css(".voice-pomfret .story-bar span"), "style")?.contains("13%") == true
 }

@@ -22,7 +22,8 @@ ul { margin: 0; padding: 0; list-style: none }
 .story p { margin: 2px 0 0; font: 1rem/1.35 var(--serif) }
 
 .connections li, .more { margin: 6px 0 0; max-width: none; font: 1.05rem/1.35 var(--serif) }
-.connections li::before { content: "♪"; margin-right: 10px; color: var(--brass) }
+.connections li { display: flex; gap: 10px }
+.connections li::before { content: "♪"; color: var(--brass) }
 .more { color: var(--dim); font-style: italic }
 
 @keyframes arrive { from { opacity: 0 } }

@@ -21,7 +21,7 @@ view NameTag(person: Person) {
     if person != :you { <StoryBar person={person}/> }
     <small>
       match @current {
-        :not_yet_aboard => "boards at {Station.all[person.boards].title}"
+        :not_yet_aboard => "{@current.caption} {Station.all[person.boards].title}"
         :listening
           if person.leaves < Int(Station.skerry) => "off at {Station.all[person.leaves].title}"
         else => "{@current.caption}"

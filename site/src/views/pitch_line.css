@@ -6,6 +6,8 @@
   mask-image: linear-gradient(to right, transparent, black 25%);
 }
 
+@media (max-height: 520px), (max-width: 700px) { .pitch-line { height: 36px; margin-bottom: 2px } }
+
 path, polyline { fill: none; stroke-linecap: round; stroke-linejoin: round; vector-effect: non-scaling-stroke }
 .level { stroke: var(--line); stroke-dasharray: 1 6 }
 .tune { stroke: var(--voice); stroke-width: 2 }

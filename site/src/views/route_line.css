@@ -31,7 +31,7 @@ li span {
 .next span { color: var(--cream) }
 time { opacity: 0.75 }
 
-@media (max-width: 1100px) { time { display: none } }
+@media (max-width: 1100px), (max-height: 680px) { time { display: none } }
 
 @media (max-width: 700px) {
   .route { order: 1; flex-basis: 100%; margin: 0 36px }

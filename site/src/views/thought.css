@@ -51,8 +51,9 @@
 @keyframes occur { from { opacity: 0; transform: translateY(8px) } }
 
 @media (max-width: 700px) {
-  .thought-bar { flex-direction: column }
-  .mind { min-height: 104px }
-  .thought q { font-size: 1.25rem }
-  .speak { width: auto; height: 72px }
+  .thought-bar { gap: 8px; margin-top: auto }
+  .mind { min-height: 116px }
+  .thought, .mind > .verdict { padding-inline: 12px }
+  .thought q { font-size: 1.15rem }
+  .speak { width: 6rem }
 }
