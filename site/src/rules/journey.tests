@@ -20,7 +20,7 @@ test "pressing as the pitch falls lets the speaker finish, and then you come in 
   expect texts(night)[2..5] == [
     "pomfret: which was a green upright, for a lighthouse.",
     "you: Everyone gets it wrong the first time.",
-    "teo: Not a green upright, but… Getting it wrong, I can do that.",
+    "teo: Leaving a green upright aside… I did, this morning.",
   ]
   expect night.record.said[3].start == 11_743
 }
@@ -117,7 +117,7 @@ test "no reply repeats words that its speaker didn't hear" (gaps: [Gap; 24], jit
         "with {gist}.",
         "on {gist}.",
         "mind {gist}.",
-        "Not {gist},",
+        "Leaving {gist} aside",
         "back to {gist}.",
         "of {gist} like",
       ].any(echo => reply.text().contains(echo)) {

@@ -23,7 +23,7 @@ pub const asides: List<Aside> = [
   ]),
   aside(
     :pomfret,
-    "Did you say [one sour note]? How warm it is in here.",
+    "One sour note, the captain said. How warm it is.",
     ["with one sour note", "get knocked flat"],
     connection: "Mr. Pomfret recognized the sour note in the fog.",
   ),
@@ -63,6 +63,6 @@ pub const asides: List<Aside> = [
     :quiet,
     "And [that boy] is still playing my wrong note.",
     ["supposed that nobody heard", "with the wrong note, louder"],
-    connection: "She learned that her wrong note is going to music college.",
+    connection: "The quiet passenger learned that her wrong note is going to music college.",
   ),
 ]

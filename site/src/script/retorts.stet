@@ -29,7 +29,7 @@ pub table baffled(person: Person) -> Str {
 pub fn dismissal(person: Person, gist: Str) -> Text {
   match person {
     :pomfret => "Never mind {gist}."
-    :teo => "Not {gist}, but…"
+    :teo => "Leaving {gist} aside…"
     :captain => "Enough about {gist}."
     else => "We'll come back to {gist}."
   }

@@ -78,7 +78,7 @@ const opinions = phrases([
 
 const worries = phrases([
   "Sorry if [the cello] is on your foot,",
-  "it's got [its own ticket], it's allowed.",
+  "it's got [a ticket] and everything, honest.",
 
   "I think I've left [a sandwich] somewhere,",
   "I just really hope it's not in [the cello].",

@@ -21,7 +21,7 @@ pub const thoughts: List<Thought> = [
   Thought {
     text: "Everyone gets it wrong the first time.",
     reminds: :teo,
-    pickup: "Getting it wrong, I can do that.",
+    pickup: "I did, this morning.",
     replies: [
       (:pomfret, "Some of us make a career of it."),
       (:teo, "This was more like the four hundredth."),
