@@ -77,6 +77,12 @@ pub fn Journey.speak(edit self) {
     }
   }
 
+  // Unless you're letting someone finish, you're heard at once.
+  claim if old @can_speak() {
+    @mind.held?.is_ready == true
+      or (@next is some(mine) and mine.line.speaker == :you and mine.start == old @now)
+  }
+
   // Speaking into a silence cuts nobody off.
   claim if old @speaking() is none { @record.said == old @record.said }
 
