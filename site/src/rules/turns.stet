@@ -158,7 +158,7 @@ fn has_rested(last: Int?, rest: Int, lull: Lull) -> Bool {
 }
 
 // Everyone waits for the favorite, except that Mr. Pomfret doesn't notice the quiet passenger
-// drawing breath until he has either told his own story or been cut short.
+// drawing breath unless he has told his own story, or is waiting for room himself.
 fn holds_back(record: Transcript, person: Person, favorite: Person?) -> Bool {
   awaited = favorite else return false
   is_oblivious = person == :pomfret

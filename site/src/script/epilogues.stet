@@ -29,7 +29,7 @@ pub fn epilogue(person: Person) -> Epilogue {
     :quiet | :you => Epilogue {
       title: "Whoever Was Playing",
       summary: "She was nine, and she played the only tune she knew until morning.",
-      hint: "Turn the subject to her once Mr. Pomfret has finished or been cut short. Then leave the silence alone.",
+      hint: "Turn the subject to her once Mr. Pomfret has finished, or while he's cut off. Then leave the silence alone.",
     }
   }
 }

@@ -56,7 +56,7 @@ pub WebAudio is Loudspeaker {
   fn play(self, tune: Tune) { start_music(tune) }
 
   fn set_muted(self, is_muted: Bool) {
-    set_volume(if is_muted { 0.0 } else { 0.9 })
+    set_volume(if is_muted { 0.0 } else { 1.4 })
   }
 }
 

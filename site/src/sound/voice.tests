@@ -27,7 +27,7 @@ test "a voice is silent for its breath, never clips, and dies away without a cli
   melody = melody_of(person, "She said that's how it came over the water, in a fog, you know.")
   samples = murmur(melody, person, 1.0)
   expect peak(samples, 0, 279) == 0.0
-  expect 0.15 < peak(samples, 0, melody.length) < 0.8
+  expect 0.15 < peak(samples, 0, melody.length) < 0.5
   expect peak(samples, melody.length + 50, melody.length + 60) < 0.002
 }
 
