@@ -1,7 +1,7 @@
 import ./journey { replay }
 import ./lines
 import ./nights { best_night, end_of_night }
-import ./samples { append }
+import ./samples { append, chat }
 
 test "a silent night finishes one story" {
   record = replay([], end_of_night).record
@@ -29,4 +29,15 @@ test "someone who was cut off in their first phrase has spoken, but has no last 
   expect fate(record, :quiet) == :broken_off(none)
   expect headline(record)
     == "No talker got to the end of a story, and the quiet passenger began to speak."
+}
+
+test "a connection that was cut off wasn't made" {
+  var record = Transcript()
+  chat(edit record, :teo, "It was the night my mum was born.", 1)
+  chat(edit record, :captain, "And I landed forty-two.", 1)
+  realization = lines.next_aside(record, :teo) else panic("he has heard enough")
+  append(edit record, realization, 1, is_cut: true)
+  expect connections(record).is_empty()
+  append(edit record, realization, 1)
+  expect connections(record) == ["Teo found out who brought his mother ashore."]
 }

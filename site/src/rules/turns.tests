@@ -69,3 +69,10 @@ test "a change of subject gives the floor only to someone who's on the train" {
   say(edit other, quiet_ones, 0)
   expect next_favorite(other, :pomfret, 0) == :quiet
 }
+
+test "once the quiet passenger has begun, the company waits for her without being asked" {
+  var record = Transcript()
+  tell(edit record, :quiet, 2)
+  expect next_favorite(record, none, 0) == :quiet
+  expect next_up(record, 0, favorite: :quiet) == (:quiet, 1900)
+}

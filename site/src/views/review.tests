@@ -19,6 +19,7 @@ test "an interruption is there in the review, and can be tried again as a change
     == ["An interruption of Mr. Pomfret.", "It went stale."]
   expect tab.count(css(".stave.voice-you rect")) == 1
   expect tab.attribute(css(".stave.voice-you rect.interruption"), "x") == "10400"
+  expect tab.attribute(css(".stave.voice-pomfret rect.telling[x='9003']"), "width") == "1397"
 
   // That goes back to 3.1 seconds, and his pitch falls from 10.8.
   tab.click("Try again: Everyone gets it wrong the first time.")

@@ -1,0 +1,25 @@
+import test_tabs { becomes_true, css, wait }
+import ../driver { Silent, take_seat }
+import ../sound/loudspeaker { Loudspeaker }
+
+with test_tabs, Loudspeaker = Silent {}
+
+test "a thought stays as fresh as it was while the train is in a station" {
+  tab = take_seat()
+  tab.set_frame_rate(4)
+  expect becomes_true(3m, () => tab.has_text(css(".captions"), "Mrs. Adair gets on"))
+  before = tab.attribute(css(".freshness"), "style")
+  wait(5s)
+  expect tab.attribute(css(".freshness"), "style") == before
+  expect tab.attribute("Speak", "aria-disabled") == "true"
+  wait(5s)
+  expect tab.attribute(css(".freshness"), "style") != before
+}
+
+test "a thought says whom it might set off" {
+  tab = take_seat()
+  tab.set_frame_rate(4)
+  wait(7s)
+  expect tab.texts(css(".thought small"))
+    == ["It might set off Teo · Speak when you hear a voice fall."]
+}
