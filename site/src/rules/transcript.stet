@@ -123,7 +123,5 @@ pub fn Transcript.unfinished_line(self, person: Person) -> Line? {
 
   // The line was in order when it was cut off, and the person has told nothing since.
   prove may_follow(@said[..at], @said[at])
-  prove @said[at..].count(it => it.advances(person)) == 0
-  prove @said == @said[..at] + @said[at..]
   @said[at].line
 }

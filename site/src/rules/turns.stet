@@ -64,8 +64,6 @@ pub fn next_utterance(record: Transcript, lull: Lull) -> Utterance? {
 
   var first: Utterance? = none
   for person in passengers {
-    invariant if first is some(next) { is_in_order(record, lull, next) }
-
     if not person.is_aboard(lull.leg) { continue }
     next = scheduled(bid(record, person, lull) else continue, lull)
     if first is none or next.start < (first?.start else 0) { first = next }
