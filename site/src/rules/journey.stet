@@ -70,7 +70,7 @@ pub fn Journey.advance_to(edit self, time: Int) {
 pub fn Journey.speak(edit self) {
   claim if not old @can_speak() { identical(self, old self) }
   claim if old @can_speak() and old @next is some(current) and current.start <= old @now {
-    if current.is_finishing(old @now) {
+    if current.line.phrase.cadence != :more_to_come and current.end - old @now <= 900 {
       @record.said == old @record.said and @next == old @next
     } else {
       @record.said == old @record.said + [Utterance { ..current, end: old @now, is_cut: true }]

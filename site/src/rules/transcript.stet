@@ -1,7 +1,7 @@
 // The record of all that has been said. The rules of conversation are claims on this type, so no
 // other code can put anything in it that breaks them.
 import ./cast { Person }
-import ./utterance { Line, Utterance }
+import ./utterance { Line, Reading, Utterance }
 
 // The silence that the company has to leave before an interrupted speaker tries again.
 pub const room = 2000
@@ -51,6 +51,24 @@ pub spec fn takes_up_the_last_phrase_heard(past: [Utterance], next: Utterance) -
     not next.is_cut
       and next.line.refers_to.size == 1
       and is_last_heard(past, next.line.refers_to[0])
+      and next.line.part is :remark(_, reading)
+      and suits_its_moment(
+        reading,
+        past[past.size - 1],
+        past[next.line.refers_to[0]].line,
+        next.leg,
+      )
+  }
+}
+
+// `latest` is what was said just before the remark, and `heard` is the last line that was finished.
+pub spec fn suits_its_moment(reading: Reading, latest: Utterance, heard: Line, leg: Int) -> Bool {
+  is_open_question =
+    heard.phrase.cadence == :question and heard.speaker.boards <= leg < heard.speaker.leaves
+  match reading {
+    :interruption(victim) => latest.is_cut and victim == latest.line.speaker
+    :answer(person) => not latest.is_cut and person == heard.speaker
+    :change_of_subject(_) => not latest.is_cut and not is_open_question
   }
 }
 
