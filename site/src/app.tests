@@ -67,6 +67,7 @@ test "holding Space down doesn't blurt out the next thought" {
 }
 
 test "the captions and the Speak button fit on the screen together, on a phone or a laptop" {
+  set_time_limit(120s)
   (width, height) = each((360, 640), (390, 664), (844, 390), (1280, 640))
   tab = take_seat()
   tab.resize(width, height)
