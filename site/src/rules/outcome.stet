@@ -4,7 +4,7 @@ import ../script/stories { story }
 import ./cast { Person, passengers }
 import ./transcript { Transcript }
 
-// A story that broke off has the last phrase of it that was heard, if any was.
+// A story that broke off has the last thing that it told, if any. A question tells nothing.
 pub type Fate = finished | broken_off(last_words: Text?) | untold
 
 pub fn fate(record: Transcript, person: Person) -> Fate {
@@ -15,7 +15,10 @@ pub fn fate(record: Transcript, person: Person) -> Fate {
     return :untold
   }
 
-  :broken_off(record.said.last_where(it => it.advances(person))?.line.phrase.text)
+  last = record.said.last_where(
+    it => it.advances(person) and it.line.phrase.cadence != :question
+  )?.line.phrase.text
+  :broken_off(last)
 }
 
 pub fn headline(record: Transcript) -> Text {

@@ -8,7 +8,7 @@ test "a silent night finishes one story" {
   expect headline(record)
     == "One talker of four got to the end of a story, and the quiet passenger never spoke."
   expect fate(record, :teo) == :untold
-  expect fate(record, :adair) == :broken_off("now what would you say about that?")
+  expect fate(record, :adair) == :broken_off("and it's addressed To Whoever Was Playing,")
 }
 
 test "the best night finishes them all, and gets the letter delivered" {

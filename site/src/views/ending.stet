@@ -71,7 +71,7 @@ view Story(person: Person) {
     <p>
       match @ending {
         :finished => "{epilogue(person).summary}"
-        :broken_off(some(words)) => "Unfinished. The last you heard was “{words}”"
+        :broken_off(some(words)) => "Unfinished. It got as far as “{words}”"
         :broken_off(none) => "Cut off in the very first phrase."
         :untold => "{epilogue(person).hint}"
       }

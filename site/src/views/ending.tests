@@ -13,7 +13,7 @@ test "a silent night ends with one story told, and no lullaby" {
     == ["The Green Piano", "Never told", "The Fog", "The Letter", "Never told"]
   expect tab.texts(css(".story.finished small")) == ["Mr. Pomfret"]
   expect tab.texts(css(".story.voice-captain p"))
-    == ["Unfinished. The last you heard was “one tune, round and round, with one sour note.”"]
+    == ["Unfinished. It got as far as “one tune, round and round, with one sour note.”"]
   expect tab.is_visible("Connections made: 2 of 7")
   expect tab.texts(css(".connections li")) == [
     "The captain learned what became of her passengers' letter.",
