@@ -145,7 +145,7 @@ fn Journey.begin_remark(edit self) {
   line = remark(@record, held.id, @train.leg) else panic("a thought comes only after a phrase")
   end = @now + speaking_time(line, false)
   @next = Utterance { line, leg: @train.leg, start: @now, end }
-  @mind.spend(end)
+  @mind.spend(end, :said)
 }
 
 // A station waits for the end of a turn, so the train may be a few seconds late.
@@ -163,7 +163,7 @@ fn Journey.stop(edit self) {
   proved require @next is none
 
   @train.stop(@now)
-  if @train.arrival is not none { return @mind.spend(@now, was_said: false) }
+  if @train.arrival is not none { return @mind.spend(@now, :overtaken) }
 
   // You can't speak over the doors, so a thought keeps until they're shut.
   if edit @mind.held is some(held) { held.stale_at += stop_length }

@@ -5,7 +5,8 @@
 //   13.0 to 17.7  Teo, about his cello
 import ../script/stories { story }
 import ./cast { passengers }
-import ./nights { best_night, end_of_night }
+import ./mind { Spent }
+import ./nights { best_night, end_of_night, late_thought_night }
 
 fn texts(journey: Journey) -> List<Text> {
   journey.record.said.map(
@@ -56,7 +57,7 @@ test "a thought that you've pressed to say is said, even if it goes stale while 
   night.speak()
   if edit night.mind.held is some(held) { held.stale_at = 11_001 }
   night.advance_to(15_000)
-  expect night.mind.spent.map(it => it.was_said) == [true]
+  expect night.mind.spent.map(it => it.ending) == [:said]
 }
 
 test "you can't speak in a station, and your thought keeps" {
@@ -66,6 +67,11 @@ test "you can't speak in a station, and your thought keeps" {
   expect not night.can_speak() and held.stale_at == held.since + 27_000
   night.advance_to(night.train.under_way)
   expect night.can_speak()
+}
+
+test "a thought that's still fresh at the last station is overtaken, and isn't stale" {
+  last = replay(late_thought_night, end_of_night).mind.spent.last()
+  expect last == Spent { id: 12, since: 310_979, until: 314_773, ending: :overtaken }
 }
 
 test "if you never speak, only Mr. Pomfret finishes, and the quiet passenger stays quiet" {
@@ -99,7 +105,7 @@ test "every night reaches the last station, and each story is heard word for wor
 
   // No thought comes twice, and those that count as said are the ones in the transcript.
   expect Set.of(night.mind.spent.map(it => it.id)).size == night.mind.spent.size
-  expect night.mind.spent.filter(it => it.was_said).map(it => it.until)
+  expect night.mind.spent.filter(it => it.ending == :said).map(it => it.until)
     == night.record.said.filter(it => it.speaker() == :you).map(it => it.end)
 }
 

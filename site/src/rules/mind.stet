@@ -14,7 +14,10 @@ const recovery = 4000
 // A thought is ready once you've pressed to say it, and are only letting someone finish.
 pub data Held { id: ThoughtId, since: Int, stale_at: Int, is_ready: Bool = false }
 
-pub data Spent { id: ThoughtId, since: Int, until: Int, was_said: Bool }
+// What became of a thought. One is overtaken if it's still fresh at the last station.
+pub type Ending = said | stale | overtaken
+
+pub data Spent { id: ThoughtId, since: Int, until: Int, ending: Ending }
 
 pub data Mind { held: Held? = none, spent: List<Spent> = [] }
 
@@ -27,15 +30,15 @@ pub fn Mind.forget_if_stale(edit self, now: Int) {
   claim if @held is some(held) { held.is_ready or now < held.stale_at }
 
   if @held is some(held) and not held.is_ready and now >= held.stale_at {
-    @spend(held.stale_at, was_said: false)
+    @spend(held.stale_at, :stale)
   }
 }
 
-pub fn Mind.spend(edit self, until: Int, was_said: Bool = true) {
+pub fn Mind.spend(edit self, until: Int, ending: Ending) {
   claim @held is none
 
   held = @held.take() else return
-  @spent.push(Spent { id: held.id, since: held.since, until, was_said })
+  @spent.push(Spent { id: held.id, since: held.since, until, ending })
 }
 
 // Gives you a new thought, if you have none and have had time to recover.
@@ -66,7 +69,7 @@ test "a thought goes stale after twenty seconds, and the next takes four more to
   mind.forget_if_stale(20_999)
   expect mind.held?.id == 0
   mind.forget_if_stale(23_000)
-  expect mind == Mind { spent: [Spent { id: 0, since: 1000, until: 21_000, was_said: false }] }
+  expect mind == Mind { spent: [Spent { id: 0, since: 1000, until: 21_000, ending: :stale }] }
   mind.wander(Transcript(), 0, 24_999)
   expect mind.held is none
   mind.wander(Transcript(), 0, 25_000)

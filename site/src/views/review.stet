@@ -13,7 +13,7 @@ pub view Timing() {
   <ol class="moments">
     for spent in game.journey.mind.spent key spent.id {
       <li>
-        <q class.unsaid={not spent.was_said}>{thoughts[spent.id].text}</q>
+        <q class.unsaid={spent.ending != :said}>{thoughts[spent.id].text}</q>
         <Verdict spent={spent}/>
         <button aria-label="Try again: {thoughts[spent.id].text}" on.click={game.go_back_to(spent)}>
           <Icon name={icons.rotate_ccw}/>

@@ -1,5 +1,6 @@
 import test_tabs { css, wait }
 import ../driver { Silent, ride_to_the_end, verdict }
+import ../rules/nights { late_thought_night }
 import ../sound/loudspeaker { Loudspeaker }
 
 with test_tabs, Loudspeaker = Silent {}
@@ -36,4 +37,11 @@ test "going back to a later thought keeps what you did before it" {
   expect verdict(tab).starts_with("A change of subject, toward Teo.")
   wait(3s)
   expect tab.texts(css(".thought q")) == ["You get what you pay for."]
+}
+
+test "a thought that the last station overtook isn't said to have gone stale" {
+  tab = ride_to_the_end(late_thought_night)
+  tab.click("Your timing")
+  expect tab.texts(css(".moments strong"))[11..] == ["It went stale.", "The train got in first."]
+  expect tab.texts(css(".moments .unsaid")).last() == "There's always someone listening."
 }

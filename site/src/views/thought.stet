@@ -59,7 +59,9 @@ pub view Verdict(spent: Spent) {
       <strong class={tone(reading)}>"{describe(reading)} "</strong>
       <span>"It followed “{as_heard(heard)}”"</span>
     } else {
-      <strong>"It went stale. "</strong>
+      <strong>
+        if spent.ending == :stale { "It went stale. " } else { "The train got in first. " }
+      </strong>
       <span>"You never said “{thoughts[spent.id].text}”"</span>
     }
   </p>
