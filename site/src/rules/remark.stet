@@ -3,7 +3,7 @@ import ../script/thoughts { thoughts }
 import ./cast { Person }
 import ./phrase { Phrase }
 import ./route { Leg }
-import ./transcript { Transcript, is_last_heard }
+import ./transcript { Transcript, due_reading, is_last_heard }
 import ./utterance { Line, Reading, Utterance }
 
 pub type ThoughtId = Int where 0 <= it < thoughts.size
@@ -32,6 +32,7 @@ pub fn understand(record: Transcript, heard: Int, reminds: Person, leg: Leg) -> 
   proved require is_last_heard(record.said, heard)
   spec latest = record.said[record.said.size - 1]
   spec before = record.said[heard].line
+  claim result == due_reading(latest, before, reminds, leg)
   claim (result is :interruption(_)) == latest.is_cut
   claim if latest.is_cut { result == :interruption(latest.line.speaker) }
   claim if not latest.is_cut

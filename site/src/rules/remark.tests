@@ -28,6 +28,13 @@ test "a question can't be answered once the asker has got off" {
   expect taken(record, 3) == (:change_of_subject(:captain), [0])
 }
 
+test "nor can a statement, though the remark is on its speaker's own subject" {
+  var record = Transcript()
+  chat(edit record, :teo, "I've lost [a sandwich].", 2)
+  expect remark(record, 0, 2)?.part == :remark(0, :answer(:teo))
+  expect remark(record, 0, 3)?.part == :remark(0, :change_of_subject(:teo))
+}
+
 test "there's nothing to remark on until a phrase has been heard" {
   var record = Transcript()
   chat(edit record, :pomfret, "Well now.", 0, is_cut: true)

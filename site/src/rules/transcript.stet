@@ -1,5 +1,6 @@
 // The record of all that has been said. The rules of conversation are claims on this type, so no
 // other code can put anything in it that breaks them.
+import ../script/thoughts { thoughts }
 import ./cast { Person }
 import ./utterance { Line, Reading, Utterance }
 
@@ -51,25 +52,27 @@ pub spec fn takes_up_the_last_phrase_heard(past: [Utterance], next: Utterance) -
     not next.is_cut
       and next.line.refers_to.size == 1
       and is_last_heard(past, next.line.refers_to[0])
-      and next.line.part is :remark(_, reading)
-      and suits_its_moment(
-        reading,
+      and next.line.part is :remark(thought, reading)
+      and 0 <= thought < thoughts.size
+      and reading == due_reading(
         past[past.size - 1],
         past[next.line.refers_to[0]].line,
+        thoughts[thought].reminds,
         next.leg,
       )
   }
 }
 
-// `latest` is what was said just before the remark, and `heard` is the last line that was finished.
-pub spec fn suits_its_moment(reading: Reading, latest: Utterance, heard: Line, leg: Int) -> Bool {
-  is_open_question =
-    heard.phrase.cadence == :question and heard.speaker.boards <= leg < heard.speaker.leaves
-  match reading {
-    :interruption(victim) => latest.is_cut and victim == latest.line.speaker
-    :answer(person) => not latest.is_cut and person == heard.speaker
-    :change_of_subject(_) => not latest.is_cut and not is_open_question
+// `latest` is what was said just before the remark, `heard` is the last line that was finished, and
+// `reminded` is whom the thought sets off.
+pub spec fn due_reading(latest: Utterance, heard: Line, reminded: Person, leg: Int) -> Reading {
+  if latest.is_cut { return :interruption(latest.line.speaker) }
+  if not (heard.speaker.boards <= leg < heard.speaker.leaves) {
+    return :change_of_subject(reminded)
   }
+
+  if heard.phrase.cadence == :question { return :answer(heard.speaker) }
+  if reminded == heard.speaker { :answer(reminded) } else { :change_of_subject(reminded) }
 }
 
 pub spec fn is_latest_by(past: [Utterance], at: Int, person: Person) -> Bool {

@@ -4,7 +4,7 @@ import ./cast { Person, passengers }
 import ./lines { has_story_left, is_sayable }
 import ./route { Leg }
 import ./transcript { Transcript, may_follow, room }
-import ./utterance { Line, Utterance, breath_length, speaking_time }
+import ./utterance { Line, Reading, Utterance, breath_length, speaking_time }
 
 // `wait` is the silence that someone needs to begin their story unasked, and `rest` is how long
 // they then leave it before they offer more. Likewise for their small talk.
@@ -167,9 +167,27 @@ fn holds_back(record: Transcript, person: Person, favorite: Person?) -> Bool {
   awaited != person and not is_oblivious
 }
 
+// A remark gives the floor to whoever you answered or set off, if they're here with more to tell.
+pub spec fn floor_after(record: Transcript, reading: Reading, leg: Leg) -> Person? {
+  match reading {
+    :answer(person) | :change_of_subject(person) => if person.is_aboard(leg)
+        and has_story_left(record, person) {
+      person
+    } else {
+      none
+    }
+    :interruption(_) => none
+  }
+}
+
 // Whom the company is waiting for, once the last thing in the transcript has been said. You can
 // give someone the floor, and they keep it until they ask a question or finish their story.
 pub fn next_favorite(record: Transcript, favorite: Person?, leg: Leg) -> Person? {
+  claim if result is some(person) { person.is_aboard(leg) and has_story_left(record, person) }
+  claim if record.said.last()?.line.part is some(:remark(_, reading)) {
+    result == floor_after(record, reading, leg)
+  }
+
   last = try record.said.last()
   awaited = match last.line.part {
     :remark(_, :answer(person)) | :remark(_, :change_of_subject(person)) => person
