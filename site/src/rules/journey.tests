@@ -6,7 +6,7 @@
 import ../script/stories { story }
 import ./cast { passengers }
 import ./mind { Spent }
-import ./nights { best_night, end_of_night, late_thought_night }
+import ./nights { best_night, drawn_night, end_of_night, late_thought_night }
 
 fn texts(journey: Journey) -> List<Text> {
   journey.record.said.map(
@@ -147,4 +147,52 @@ test "the frame rate makes no difference, and a rewound night is as it was" (
 
   expect night == replay(night.presses, night.now)
   expect night.rewound_to(earlier.now) == earlier
+}
+
+// The silence after which someone who was cut off goes on, unless the floor is somebody else's.
+fn room_for(person: Person) -> Int {
+  if person == :quiet { 3200 } else { 2000 }
+}
+
+test "whenever there's room, someone who was cut off takes it" (seed: u32) {
+  night = drawn_night(seed)
+  said = night.record.said
+  for at in 1..said.size {
+    (last, next) = (said[at - 1], said[at])
+    silence = next.start - last.end - (next.leg - last.leg) * 7000
+    for person in passengers {
+      latest = said[..at].last_where(it => it.speaker() == person) else continue
+      if not latest.is_cut or not person.is_aboard(next.leg) { continue }
+      if next.speaker() == person {
+        expect silence >= 2000
+        expect next.text() == "{person.resuming} {latest.line.phrase.text}"
+      }
+
+      if silence < room_for(person) { continue }
+      if night.rewound_to(next.start - 1).favorite is some(other) and other != person {
+        expect silence <= 3200
+      } else {
+        // If several were cut off, only one of them can have it.
+        expect silence == room_for(person) and (next.is_resumed or next.speaker() == :you)
+      }
+    }
+  }
+}
+
+test "whoever you answer or set off is the next to speak, unless they're shy or were cut off" (
+  seed: u32,
+) {
+  said = drawn_night(seed).record.said
+  for at, mine in said {
+    :remark(_, reading) = mine.line.part else continue
+    person = match reading {
+      :answer(asker) => asker
+      :change_of_subject(reminded) if reminded != :quiet => reminded
+      else => continue
+    }
+
+    was_cut_off = said[..at].last_where(it => it.speaker() == person)?.is_cut == true
+    if was_cut_off or not person.is_aboard(mine.leg) { continue }
+    expect said[at + 1].speaker() == person and said[at + 1].line.part == :reply
+  }
 }

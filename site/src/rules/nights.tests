@@ -1,4 +1,6 @@
 // Nights that several tests play.
+import random
+import ./journey { Journey, replay }
 
 // Every journey is over by this time.
 pub const end_of_night = 450_000
@@ -11,3 +13,26 @@ pub const best_night: List<Int> = [
 
 // "There's always someone listening" occurs to you 3.8 seconds before the last station.
 pub const late_thought_night: List<Int> = [122_159, 154_751, 194_309]
+
+// A whole night that follows the best one for a while, so that the late stories and asides come up.
+// After that each thought is held for a time, and then blurted out, said politely or left unsaid.
+pub fn drawn_night(seed: u32) -> Journey {
+  var rng = random.new(seed)
+  opening = best_night[..rng.below(best_night.size + 1)]
+  var night = replay(opening, opening.last() else 0)
+  while not night.is_over() and night.now < end_of_night {
+    night.advance_to(night.now + 100)
+    if not night.can_speak() { continue }
+    night.advance_to(night.now + rng.below(22_000))
+    if rng.below(2) == 0 { wait_for_a_fall(edit night) }
+    night.speak()
+  }
+
+  night
+}
+
+fn wait_for_a_fall(edit night: Journey) {
+  while night.speaking() is some(said) and not said.is_finishing(night.now) {
+    night.advance_to(night.now + 100)
+  }
+}

@@ -35,6 +35,14 @@ test "someone who was cut off loses the floor to a quicker talker, unless the co
   expect next_up(record, 0, favorite: :pomfret) == (:pomfret, 2000)
 }
 
+test "the quiet passenger needs more room than a talker to go on, even when the company waits" {
+  var record = Transcript()
+  tell(edit record, :quiet, 1)
+  tell(edit record, :quiet, 1, is_cut: true)
+  tell(edit record, :pomfret, 15)
+  expect next_up(record, 0, favorite: :quiet) == (:quiet, 3200)
+}
+
 test "Mr. Pomfret talks over the quiet passenger, until he's cut off or has told his story" {
   var record = Transcript()
   tell(edit record, :pomfret, 3)
