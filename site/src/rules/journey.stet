@@ -3,7 +3,7 @@
 import ./cast { Person }
 import ./mind { Mind }
 import ./remark { ThoughtId, remark }
-import ./route { stop_length }
+import ./route { Leg, stop_length }
 import ./train { Train }
 import ./transcript { Transcript, may_follow }
 import ./turns { Lull }
@@ -27,9 +27,24 @@ pub type Journey {
   }
   claim if @record.said.last() is some(last) { last.end <= @now and last.leg <= @train.leg }
 
+  // Nobody talks in a station.
+  claim if @next is some(next) { @train.arrival is none and next.start >= @train.under_way }
+
+  // Whoever you've just answered or set off has the floor.
+  claim if @record.said.last() is some(last) and last.leg == @train.leg {
+    if last.line.part is :remark(_, reading) {
+      @favorite == turns.floor_after(@record, reading, @train.leg)
+    }
+  }
+
+  // Until the last station, no silence is long enough for an interrupted speaker and goes unused.
+  claim if @train.arrival is none and @record.said.last() is some(last) {
+    turns.uses_the_room(@record, @train.leg, max(last.end, @train.under_way), @favorite, @next)
+  }
+
 pub fn Journey.new() -> Journey {
   var journey = Journey {}
-  journey.next = turns.next_utterance(journey.record, journey.lull())
+  journey.next = turns.next_utterance(journey.record, lull_at(0, journey.train, none))
   journey
 }
 
@@ -56,11 +71,15 @@ pub fn Journey.remark_of(self, thought: ThoughtId) -> (Reading, Utterance)? {
 
 // Lets time pass. The night is the same however it's cut into steps.
 pub fn Journey.advance_to(edit self, time: Int) {
-  while @next_event() is some(at) and at <= time {
-    @now = at
-    @mind.forget_if_stale(at)
-    @move_on()
+  claim @now == max(old @now, time) and @record.said.starts_with(old @record.said)
+
+  // What was going to be said is said, once there's been time for it.
+  claim if old @next is some(next) {
+    (next.end <= time and @record.said.get(old @record.said.size) == next)
+      or (next.end > time and @next == next and @record.said == old @record.said)
   }
+
+  while @next_event() is some(at) and at <= time { @move_on(at) }
 
   @now = max(@now, time)
   @mind.forget_if_stale(@now)
@@ -97,8 +116,7 @@ pub fn Journey.speak(edit self) {
     @record.add(Utterance { ..current, end: @now, is_cut: true })
   }
 
-  @next = none
-  @begin_remark()
+  @next = begin_remark(edit @mind, @record, @train.leg, @now)
 }
 
 // The same night, as it was at an earlier time.
@@ -123,50 +141,49 @@ fn Journey.next_event(self) -> Int? {
   if @train.arrival is none { max(@now, @train.due()) } else { none }
 }
 
-fn Journey.lull(self) -> Lull {
-  Lull { leg: @train.leg, since: max(@now, @train.under_way), favorite: @favorite }
+fn lull_at(now: Int, train: Train, favorite: Person?) -> Lull {
+  Lull { leg: train.leg, since: max(now, train.under_way), favorite }
 }
 
-fn Journey.move_on(edit self) {
-  proved require if @next is some(next) { next.end == @now }
+// Until this has chosen what comes next, the journey's claims don't hold, so its helpers take only
+// the parts that they need.
+fn Journey.move_on(edit self, now: Int) {
+  proved require @next_event() == now
 
+  @now = now
+  @mind.forget_if_stale(now)
   if @next.take() is some(finished) {
     @record.add(finished)
     @favorite = turns.next_favorite(@record, @favorite, @train.leg)
   }
 
-  if @mind.held?.is_ready == true { @begin_remark() } else { @open_the_floor() }
-}
+  if @mind.held?.is_ready == true {
+    @next = begin_remark(edit @mind, @record, @train.leg, now)
+    return
+  }
 
-fn Journey.begin_remark(edit self) {
-  proved require @next is none
+  // A station waits for the end of a turn, so the train may be a few seconds late.
+  lull = lull_at(now, @train, @favorite)
+  @next = turns.next_utterance(@record, lull)
+  if now < @train.due() or (@next is some(next) and turns.is_pressing(next, lull)) {
+    if @record.last_heard() == @record.said.size - 1 { @mind.wander(@record, @train.leg, now) }
+    return
+  }
 
-  held = @mind.held else return
-  line = remark(@record, held.id, @train.leg) else panic("a thought comes only after a phrase")
-  end = @now + speaking_time(line, false)
-  @next = Utterance { line, leg: @train.leg, start: @now, end }
-  @mind.spend(end, :said)
-}
-
-// A station waits for the end of a turn, so the train may be a few seconds late.
-fn Journey.open_the_floor(edit self) {
-  proved require @next is none
-
-  planned = turns.next_utterance(@record, @lull())
-  is_pressing = planned is some(next) and turns.is_pressing(next, @lull())
-  if @now >= @train.due() and not is_pressing { return @stop() }
-  @next = planned
-  if @record.last_heard() == @record.said.size - 1 { @mind.wander(@record, @train.leg, @now) }
-}
-
-fn Journey.stop(edit self) {
-  proved require @next is none
-
-  @train.stop(@now)
-  if @train.arrival is not none { return @mind.spend(@now, :overtaken) }
+  @next = none
+  @train.stop(now)
+  if @train.arrival is not none { return @mind.spend(now, :overtaken) }
 
   // You can't speak over the doors, so a thought keeps until they're shut.
   if edit @mind.held is some(held) { held.stale_at += stop_length }
   if @favorite is some(person) and not person.is_aboard(@train.leg) { @favorite = none }
-  @next = turns.next_utterance(@record, @lull())
+  @next = turns.next_utterance(@record, lull_at(now, @train, @favorite))
+}
+
+fn begin_remark(edit mind: Mind, record: Transcript, leg: Leg, now: Int) -> Utterance {
+  held = mind.held else panic("you speak only when you have a thought")
+  line = remark(record, held.id, leg) else panic("a thought comes only after a phrase")
+  end = now + speaking_time(line, false)
+  mind.spend(end, :said)
+  Utterance { line, leg, start: now, end }
 }

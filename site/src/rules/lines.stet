@@ -13,6 +13,7 @@ pub spec fn is_sayable(record: Transcript, person: Person, line: Line) -> Bool {
   line.speaker == person
     and refers_only_to_what_was_heard(record.said, line)
     and keeps_its_place(record.said, line)
+    and line.part is not :remark(_, _)
 }
 
 pub fn next_of_story(record: Transcript, person: Person) -> Line? {

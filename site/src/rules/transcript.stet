@@ -39,11 +39,16 @@ pub spec fn keeps_its_place(past: [Utterance], line: Line) -> Bool {
 
 // The next thing that an interrupted speaker says is the line that was cut off, after a silence.
 pub spec fn resumes_only_with_room(past: [Utterance], next: Utterance) -> Bool {
-  every at in 0..past.size {
+  next.is_resumed == is_waiting(past, next.line.speaker) and every at in 0..past.size {
     if past[at].is_cut and is_latest_by(past, at, next.line.speaker) {
-      next.line == past[at].line and next.start >= past[past.size - 1].end + room
+      next.line == past[at].line and next.start >= past[past.size - 1].end + 2000
     }
   }
+}
+
+// Whether the person was cut off in the last thing that they said.
+pub spec fn is_waiting(past: [Utterance], person: Person) -> Bool {
+  any at in 0..past.size { past[at].is_cut and is_latest_by(past, at, person) }
 }
 
 // Your remark refers to the last phrase that someone else got to the end of, and to nothing else.
@@ -60,6 +65,8 @@ pub spec fn takes_up_the_last_phrase_heard(past: [Utterance], next: Utterance) -
         thoughts[thought].reminds,
         next.leg,
       )
+  } else {
+    next.line.part is not :remark(_, _)
   }
 }
 
@@ -129,6 +136,7 @@ pub fn Transcript.place(self, person: Person) -> Int { @said.count(it => it.adva
 
 // The line that the person was cut off in, if they have yet to get it out.
 pub fn Transcript.unfinished_line(self, person: Person) -> Line? {
+  claim (result is not none) == is_waiting(@said, person)
   claim every at in 0..@said.size {
     if @said[at].is_cut and is_latest_by(@said, at, person) { result == @said[at].line }
   }
@@ -137,6 +145,7 @@ pub fn Transcript.unfinished_line(self, person: Person) -> Line? {
     line.speaker == person
       and refers_only_to_what_was_heard(@said, line)
       and keeps_its_place(@said, line)
+      and line.part is not :remark(_, _)
   }
 
   at = try @said.find_last_where(it => it.speaker() == person)

@@ -3,7 +3,7 @@
 import ./cast { Person, passengers }
 import ./lines { has_story_left, is_sayable }
 import ./route { Leg }
-import ./transcript { Transcript, may_follow, room }
+import ./transcript { Transcript, is_waiting, may_follow, room }
 import ./utterance { Line, Reading, Utterance, breath_length, speaking_time }
 
 // `wait` is the silence that someone needs to begin their story unasked, and `rest` is how long
@@ -54,6 +54,32 @@ pub spec fn is_in_order(record: Transcript, lull: Lull, next: Utterance) -> Bool
     and not next.is_cut
 }
 
+// The silence after which someone who was cut off goes on.
+pub spec fn patience(person: Person, favorite: Person?) -> Int {
+  (if person == :quiet { 3200 } else { 2000 })
+    + (if favorite is some(other) and other != person { 3000 } else { 0 })
+}
+
+// If anyone aboard was cut off, the silence that began at `since` lasts no longer than their
+// patience. If it lasts that long, it's broken by someone who was cut off, or by you.
+pub spec fn uses_the_room(
+  record: Transcript,
+  leg: Leg,
+  since: Int,
+  favorite: Person?,
+  planned: Utterance?,
+) -> Bool {
+  every person: Person {
+    if person.is_aboard(leg) and is_waiting(record.said, person) {
+      planned is some(next) and comes_in_by(next, since + patience(person, favorite))
+    }
+  }
+}
+
+pub spec fn comes_in_by(next: Utterance, time: Int) -> Bool {
+  next.start < time or (next.start == time and (next.is_resumed or next.line.speaker == :you))
+}
+
 // What will be said next, unless you speak first.
 pub fn next_utterance(record: Transcript, lull: Lull) -> Utterance? {
   proved require if record.said.last() is some(last) {
@@ -61,6 +87,7 @@ pub fn next_utterance(record: Transcript, lull: Lull) -> Utterance? {
   }
 
   claim if result is some(next) { is_in_order(record, lull, next) }
+  claim uses_the_room(record, lull.leg, lull.since, lull.favorite, result)
 
   var first: Utterance? = none
   for person in passengers {
@@ -83,9 +110,20 @@ fn scheduled(offer: Bid, lull: Lull) -> Utterance {
 }
 
 fn bid(record: Transcript, person: Person, lull: Lull) -> Bid? {
+  proved require person != :you
   claim if result is some(offer) { is_sayable(record, person, offer.line) and offer.wait >= 0 }
   claim if record.unfinished_line(person) is some(line) {
     result is some(offer) and offer.line == line and offer.wait >= room
+  }
+
+  claim if result is some(offer) { offer.is_resumed == is_waiting(record.said, person) }
+  claim if is_waiting(record.said, person) { result?.wait == patience(person, lull.favorite) }
+
+  // No new line ties with one that's being resumed, since it might win.
+  claim if result is some(offer) and not offer.is_resumed {
+    every other in passengers {
+      other == person or offer.wait != patience(other, lull.favorite)
+    }
   }
 
   deference = if holds_back(record, person, lull.favorite) { holding_back } else { 0 }
