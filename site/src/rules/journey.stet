@@ -1,9 +1,12 @@
 // One night on the train. Only two things change it: time passes, or you press to speak. Nothing
 // is random, so the times of your presses decide all that happens.
 import ./cast { Person }
-import ./mind { Mind }
+import ./mind { Held, Mind }
 import ./remark { ThoughtId, remark }
 import ./route { Leg, stop_length }
+import ./thought_rules {
+  awaits_the_last_word, deadline, ended_as_it_says, repeats_no_thought, was_meant,
+}
 import ./train { Train }
 import ./transcript { Transcript, may_follow }
 import ./turns { Lull }
@@ -42,6 +45,32 @@ pub type Journey {
     turns.uses_the_room(@record, @train.leg, max(last.end, @train.under_way), @favorite, @next)
   }
 
+  // The thought that you hold is fresh, or was when you pressed to say it.
+  claim if @mind.held is some(held) {
+    held.since <= @now
+      and held.leg <= @train.leg
+      and held.stale_at == deadline(held.since, held.leg, @train.leg)
+      and @train.arrival is none
+      and @record.last_heard() is not none
+      and @next?.line.speaker != :you
+      and if held.is_ready {
+        awaits_the_last_word(held, @presses, @next, @now)
+      } else {
+        @now < held.stale_at
+      }
+  }
+
+  // Each remark is a thought that you pressed to say while it was fresh.
+  claim every said in @record.said { was_meant(said, @mind.spent, @presses) }
+  claim if @next is some(next) { was_meant(next, @mind.spent, @presses) }
+
+  // No thought comes twice, and what you're told became of each is true.
+  claim repeats_no_thought(@mind)
+  claim every gone in @mind.spent {
+    ended_as_it_says(gone, @record.said, @next, @train)
+      and (gone.ending == :said or gone.until <= @now)
+  }
+
 pub fn Journey.new() -> Journey {
   var journey = Journey {}
   journey.next = turns.next_utterance(journey.record, lull_at(0, journey.train, none))
@@ -54,7 +83,19 @@ pub fn Journey.speaking(self) -> read Utterance? {
   if @next is some(next) and next.start <= @now { next } else { none }
 }
 
+// A press counts if you have a fresh thought that you haven't yet pressed to say, and the train is
+// running. This goes by when the thought came, and not by the time that `can_speak` has stored.
+pub spec fn Journey.press_counts(self) -> Bool {
+  @mind.held is some(held)
+    and not held.is_ready
+    and @now < deadline(held.since, held.leg, @train.leg)
+    and @train.under_way <= @now
+    and @train.arrival is none
+}
+
 pub fn Journey.can_speak(self) -> Bool {
+  claim result == @press_counts()
+
   @mind.held is some(held)
     and not held.is_ready
     and @now < held.stale_at
@@ -64,6 +105,10 @@ pub fn Journey.can_speak(self) -> Bool {
 
 // How the thought was taken if you've said it, and the phrase that it followed.
 pub fn Journey.remark_of(self, thought: ThoughtId) -> (Reading, Utterance)? {
+  claim every gone in @mind.spent {
+    if gone.id == thought { (result is not none) == (gone.ending == :said) }
+  }
+
   said = @record.said.first_where(it => it.says(thought)) else try @next
   :remark(number, reading) = said.line.part else return none
   if number == thought { (reading, @record.said[said.line.refers_to[0]]) } else { none }
@@ -79,6 +124,27 @@ pub fn Journey.advance_to(edit self, time: Int) {
       or (next.end > time and @next == next and @record.said == old @record.said)
   }
 
+  // You keep a thought until it goes stale, or say it as the phrase that you waited for ends.
+  claim if old @mind.held is some(held) and not held.is_ready and time < held.stale_at {
+    @train.arrival is not none or (@mind.held?.id == held.id and @mind.held?.since == held.since)
+  }
+
+  claim if old @mind.held is some(held) and held.is_ready and old @next is some(current) {
+    if time < current.end {
+      @mind.held == held
+    } else {
+      (@record.said.get(old @record.said.size + 1) else @next) is some(mine)
+        and mine.says(held.id)
+        and mine.start == current.end
+    }
+  }
+
+  // No thought is lost without a trace, which would let it come again.
+  claim @mind.spent.starts_with(old @mind.spent)
+  claim if old @mind.held is some(held) {
+    @mind.held?.id == held.id or @mind.spent.get(old @mind.spent.size)?.id == held.id
+  }
+
   while @next_event() is some(at) and at <= time { @move_on(at) }
 
   @now = max(@now, time)
@@ -87,9 +153,14 @@ pub fn Journey.advance_to(edit self, time: Int) {
 
 // If someone's pitch is falling, you let them finish. At any other point you cut them off.
 pub fn Journey.speak(edit self) {
-  claim if not old @can_speak() { identical(self, old self) }
-  claim if old @can_speak() and old @next is some(current) and current.start <= old @now {
-    if current.line.phrase.cadence != :more_to_come and current.end - old @now <= 900 {
+  spec is_falling = old @next is some(heard)
+    and heard.start <= old @now
+    and heard.line.phrase.cadence != :more_to_come
+    and heard.end - old @now <= 900
+  claim if not old @press_counts() { identical(self, old self) }
+  claim if old @press_counts() { @presses == old @presses + [old @now] and @now == old @now }
+  claim if old @press_counts() and old @next is some(current) and current.start <= old @now {
+    if is_falling {
       @record.said == old @record.said and @next == old @next
     } else {
       @record.said == old @record.said + [Utterance { ..current, end: old @now, is_cut: true }]
@@ -97,9 +168,15 @@ pub fn Journey.speak(edit self) {
   }
 
   // Unless you're letting someone finish, you're heard at once.
-  claim if old @can_speak() {
-    @mind.held?.is_ready == true
-      or (@next is some(mine) and mine.line.speaker == :you and mine.start == old @now)
+  claim if old @press_counts() and old @mind.held is some(thought) {
+    if is_falling {
+      @mind.held == Held { ..thought, is_ready: true }
+    } else {
+      @next is some(mine)
+        and mine.line.speaker == :you
+        and mine.says(thought.id)
+        and mine.start == old @now
+    }
   }
 
   // Speaking into a silence cuts nobody off.
@@ -150,6 +227,11 @@ fn lull_at(now: Int, train: Train, favorite: Person?) -> Lull {
 fn Journey.move_on(edit self, now: Int) {
   proved require @next_event() == now
 
+  // If you're due a thought, it comes as someone finishes a phrase, unless the train then stops.
+  claim if old @next is some(finished) and finished.line.speaker != :you and @train == old @train {
+    not @mind.is_due_a_thought(@train.leg, now)
+  }
+
   @now = now
   @mind.forget_if_stale(now)
   if @next.take() is some(finished) {
@@ -181,6 +263,11 @@ fn Journey.move_on(edit self, now: Int) {
 }
 
 fn begin_remark(edit mind: Mind, record: Transcript, leg: Leg, now: Int) -> Utterance {
+  proved require record.last_heard() is not none
+  proved require record.said.last() is some(last) and last.end <= now and last.leg <= leg
+  proved require mind.held is some(mine) and every said in record.said { not said.says(mine.id) }
+  claim may_follow(record.said, result) and result.line.speaker == :you and result.start == now
+
   held = mind.held else panic("you speak only when you have a thought")
   line = remark(record, held.id, leg) else panic("a thought comes only after a phrase")
   end = now + speaking_time(line, false)

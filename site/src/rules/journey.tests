@@ -60,6 +60,13 @@ test "a thought that you've pressed to say is said, even if it goes stale while 
   expect night.mind.spent.map(it => it.ending) == [:said]
 }
 
+test "a thought can be said until its last millisecond, and is then heard a little after that" {
+  // On a silent night this one goes stale at 249.642, while a voice is falling.
+  expect replay([249_642], 260_000) == replay([], 260_000)
+  mine = replay([249_641], 260_000).record.said.filter(it => it.speaker() == :you)
+  expect mine.map(it => (it.start, it.text())) == [(250_205, "Better late than never.")]
+}
+
 test "you can't speak in a station, and your thought keeps" {
   var night = Journey()
   while night.train.leg < 2 { night.advance_to(night.now + 100) }
@@ -71,7 +78,7 @@ test "you can't speak in a station, and your thought keeps" {
 
 test "a thought that's still fresh at the last station is overtaken, and isn't stale" {
   last = replay(late_thought_night, end_of_night).mind.spent.last()
-  expect last == Spent { id: 12, since: 310_979, until: 314_773, ending: :overtaken }
+  expect last == Spent { id: 12, leg: 3, since: 310_979, until: 314_773, ending: :overtaken }
 }
 
 test "if you never speak, only Mr. Pomfret finishes, and the quiet passenger stays quiet" {

@@ -12,6 +12,7 @@ pub fn Train.due(self) -> Int { @under_way + running_time(@leg) }
 
 pub fn Train.stop(edit self, now: Int) {
   claim @leg >= old @leg
+  claim @arrival == now or (@leg == old @leg + 1 and @under_way == now + 7000)
 
   if @leg == last_leg {
     @arrival = now

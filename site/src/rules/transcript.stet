@@ -16,6 +16,7 @@ pub spec fn may_follow(past: [Utterance], next: Utterance) -> Bool {
     and keeps_its_place(past, next.line)
     and resumes_only_with_room(past, next)
     and takes_up_the_last_phrase_heard(past, next)
+    and says_a_thought_once(past, next.line)
 }
 
 // One person speaks at a time, and only while they're on the train.
@@ -80,6 +81,12 @@ pub spec fn due_reading(latest: Utterance, heard: Line, reminded: Person, leg: I
 
   if heard.phrase.cadence == :question { return :answer(heard.speaker) }
   if reminded == heard.speaker { :answer(reminded) } else { :change_of_subject(reminded) }
+}
+
+pub spec fn says_a_thought_once(past: [Utterance], line: Line) -> Bool {
+  if line.part is :remark(thought, _) {
+    every earlier in past { not earlier.says(thought) }
+  }
 }
 
 pub spec fn is_latest_by(past: [Utterance], at: Int, person: Person) -> Bool {
