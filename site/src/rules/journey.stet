@@ -114,38 +114,60 @@ pub fn Journey.remark_of(self, thought: ThoughtId) -> (Reading, Utterance)? {
   if number == thought { (reading, @record.said[said.line.refers_to[0]]) } else { none }
 }
 
+// Nothing is unsaid, and no thought is lost without a trace, which would let it come again.
+pub spec fn Journey.follows_from(self, earlier: Journey) -> Bool {
+  @record.said.starts_with(earlier.record.said)
+    and @mind.spent.starts_with(earlier.mind.spent)
+    and if earlier.mind.held is some(held) {
+      (@mind.held?.id == held.id and @mind.spent.size == earlier.mind.spent.size)
+        or @mind.spent.get(earlier.mind.spent.size)?.id == held.id
+    }
+}
+
+// What was going to be said has been. If you were waiting for it to end, you came in as it did.
+pub spec fn Journey.has_heard_out(self, earlier: Journey) -> Bool {
+  at = earlier.record.said.size
+  if earlier.next is some(finished) {
+    @record.said.get(at) == finished
+      and if earlier.mind.held is some(held) and held.is_ready {
+        (@record.said.get(at + 1) else @next) is some(mine)
+          and mine.says(held.id)
+          and mine.start == finished.end
+      }
+  }
+}
+
+// Short of the last station, a thought is yours until it goes stale.
+pub spec fn Journey.keeps_its_thought(self, earlier: Journey, time: Int) -> Bool {
+  if earlier.mind.held is some(held) and not held.is_ready and time < held.stale_at {
+    @train.arrival is not none
+      or (@mind.held is some(kept)
+        and kept == Held { ..held, stale_at: kept.stale_at }
+        and kept.stale_at >= held.stale_at)
+  }
+}
+
 // Lets time pass. The night is the same however it's cut into steps.
 pub fn Journey.advance_to(edit self, time: Int) {
-  claim @now == max(old @now, time) and @record.said.starts_with(old @record.said)
-
-  // What was going to be said is said, once there's been time for it.
-  claim if old @next is some(next) {
-    (next.end <= time and @record.said.get(old @record.said.size) == next)
-      or (next.end > time and @next == next and @record.said == old @record.said)
+  claim @now == max(old @now, time) and @follows_from(old self)
+  claim if old @next is some(next) and time < next.end {
+    @next == next
+      and @record.said == old @record.said
+      and (if old @mind.held?.is_ready == true { @mind == old @mind })
   }
 
-  // You keep a thought until it goes stale, or say it as the phrase that you waited for ends.
-  claim if old @mind.held is some(held) and not held.is_ready and time < held.stale_at {
-    @train.arrival is not none or (@mind.held?.id == held.id and @mind.held?.since == held.since)
-  }
+  claim if old @next is some(next) and next.end <= time { @has_heard_out(old self) }
+  claim @keeps_its_thought(old self, time)
 
-  claim if old @mind.held is some(held) and held.is_ready and old @next is some(current) {
-    if time < current.end {
-      @mind.held == held
-    } else {
-      (@record.said.get(old @record.said.size + 1) else @next) is some(mine)
-        and mine.says(held.id)
-        and mine.start == current.end
-    }
-  }
+  while @next_event() is some(at) and at <= time {
+    invariant @follows_from(old self) and @keeps_its_thought(old self, time)
+    invariant identical(self, old self)
+      or (old @now <= @now <= time
+        and @has_heard_out(old self)
+        and if old @next is some(next) { next.end <= time })
 
-  // No thought is lost without a trace, which would let it come again.
-  claim @mind.spent.starts_with(old @mind.spent)
-  claim if old @mind.held is some(held) {
-    @mind.held?.id == held.id or @mind.spent.get(old @mind.spent.size)?.id == held.id
+    @move_on(at)
   }
-
-  while @next_event() is some(at) and at <= time { @move_on(at) }
 
   @now = max(@now, time)
   @mind.forget_if_stale(@now)
@@ -226,6 +248,9 @@ fn lull_at(now: Int, train: Train, favorite: Person?) -> Lull {
 // the parts that they need.
 fn Journey.move_on(edit self, now: Int) {
   proved require @next_event() == now
+
+  claim @now == now and @follows_from(old self) and @has_heard_out(old self)
+  claim @keeps_its_thought(old self, now)
 
   // If you're due a thought, it comes as someone finishes a phrase, unless the train then stops.
   claim if old @next is some(finished) and finished.line.speaker != :you and @train == old @train {

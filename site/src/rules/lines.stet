@@ -3,15 +3,15 @@ import ../script/asides { asides }
 import ../script/retorts
 import ../script/small_talk { small_talk }
 import ../script/stories { story }
-import ../script/thoughts { thoughts }
 import ./cast { Person }
-import ./phrase { Phrase }
 import ./transcript { Transcript, keeps_its_place, refers_only_to_what_was_heard }
 import ./utterance { Line }
+import ./wording { keeps_to_the_script, lists_all }
 
 pub spec fn is_sayable(record: Transcript, person: Person, line: Line) -> Bool {
   line.speaker == person
     and refers_only_to_what_was_heard(record.said, line)
+    and keeps_to_the_script(record.said, line)
     and keeps_its_place(record.said, line)
     and line.part is not :remark(_, _)
 }
@@ -51,7 +51,7 @@ pub fn next_aside(record: Transcript, person: Person) -> Line? {
 
 fn recall_all(record: Transcript, person: Person, needs: [Text]) -> List<Int>? {
   claim if result is some(found) {
-    found.size == needs.size and every at in found { record.has_heard(person, at) }
+    lists_all(record.said, found, needs) and every at in found { record.has_heard(person, at) }
   }
 
   var found = List<Int>()
@@ -73,22 +73,7 @@ pub fn reply(record: Transcript, person: Person) -> Line? {
     gist = record.said[before].line.phrase.gist
   }
 
-  text = try reply_text(record.said[at].line, person, gist)
-  Line { speaker: person, part: :reply, phrase: Phrase(text), refers_to }
-}
-
-fn reply_text(remark: Line, person: Person, gist: Text?) -> Text? {
-  :remark(number, reading) = remark.part else return none
-  match reading {
-    :answer(asker) if person == asker => thoughts[number].reply_by(person)
-    :change_of_subject(reminded) if person == reminded => {
-      pickup = try thoughts[number].pickup
-      if gist is some(words) { "{retorts.dismissal(person, words)} {pickup}" } else { pickup }
-    }
-    :interruption(victim) if person != victim and person != :quiet => {
-      words = gist else return retorts.baffled(person)
-      retorts.puzzled(person, words, number)
-    }
-    else => none
-  }
+  :remark(number, reading) = record.said[at].line.part else return none
+  phrase = try retorts.reply(number, reading, person, gist)
+  Line { speaker: person, part: :reply, phrase, refers_to }
 }

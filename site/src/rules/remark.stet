@@ -14,6 +14,7 @@ pub fn remark(record: Transcript, thought: ThoughtId, leg: Leg) -> Line? {
   claim (result is none) == (record.last_heard() is none)
   claim if result is some(line) {
     line.speaker == :you
+      and line.phrase == Phrase(thoughts[thought].text)
       and line.refers_to.size == 1
       and is_last_heard(record.said, line.refers_to[0])
       and line.part

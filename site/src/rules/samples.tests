@@ -1,4 +1,5 @@
-// Helpers that build a transcript by hand.
+// Helpers that build a transcript by hand. Their lines and times are made up, so it needn't meet
+// all of a real night's claims.
 import ./cast { Person }
 import ./phrase { Phrase }
 import ./remark { ThoughtId, remark }

@@ -3,6 +3,7 @@
 import ../script/thoughts { thoughts }
 import ./cast { Person }
 import ./utterance { Line, Reading, Utterance }
+import ./wording { keeps_to_the_script }
 
 // The silence that the company has to leave before an interrupted speaker tries again.
 pub const room = 2000
@@ -13,6 +14,7 @@ pub type Transcript { pub readonly said: List<Utterance> = [] }
 pub spec fn may_follow(past: [Utterance], next: Utterance) -> Bool {
   waits_its_turn(past, next)
     and refers_only_to_what_was_heard(past, next.line)
+    and keeps_to_the_script(past, next.line)
     and keeps_its_place(past, next.line)
     and resumes_only_with_room(past, next)
     and takes_up_the_last_phrase_heard(past, next)
@@ -151,6 +153,7 @@ pub fn Transcript.unfinished_line(self, person: Person) -> Line? {
   claim if result is some(line) {
     line.speaker == person
       and refers_only_to_what_was_heard(@said, line)
+      and keeps_to_the_script(@said, line)
       and keeps_its_place(@said, line)
       and line.part is not :remark(_, _)
   }

@@ -1,9 +1,36 @@
-// The replies that repeat the gist of the last phrase heard. Each talker has a few, and takes them
-// in turn by `count`.
+// What's said back to a remark of yours. Most retorts repeat the gist of the last phrase heard.
 import ../rules/cast { Person }
+import ../rules/phrase { Phrase }
+import ../rules/utterance { Reading }
+import ./thoughts { thoughts }
 
-// What someone says on trying to make sense of your interruption.
-pub fn puzzled(person: Person, gist: Str, count: Int) -> Text {
+// The person's reply to the thought with this number, if it calls for one from them. The gist is
+// all that this can know of what anyone else has said.
+pub fn reply(number: Int, reading: Reading, person: Person, gist: Text?) -> Phrase? {
+  require 0 <= number < thoughts.size
+  claim never panics
+
+  Phrase(try reply_text(number, reading, person, gist))
+}
+
+fn reply_text(number: Int, reading: Reading, person: Person, gist: Text?) -> Text? {
+  match reading {
+    :answer(asker) if person == asker => thoughts[number].reply_by(person)
+    :change_of_subject(reminded) if person == reminded => {
+      pickup = try thoughts[number].pickup
+      if gist is some(words) { "{dismissal(person, words)} {pickup}" } else { pickup }
+    }
+    :interruption(victim) if person != victim and person != :quiet => {
+      words = gist else return baffled(person)
+      puzzled(person, words, number)
+    }
+    else => none
+  }
+}
+
+// What someone says on trying to make sense of your interruption. Each talker has a few ways, and
+// takes them in turn by `count`.
+fn puzzled(person: Person, gist: Str, count: Int) -> Text {
   ways: List<Text> = match person {
     :pomfret => [
       "I fail to see what that has to do with {gist}.",
@@ -18,7 +45,7 @@ pub fn puzzled(person: Person, gist: Str, count: Int) -> Text {
 }
 
 // What they say if there was nothing to take it as being about.
-pub table baffled(person: Person) -> Str {
+table baffled(person: Person) -> Str {
   :pomfret => "Well, really."
   :teo     => "Oh. Um. Right."
   :captain => "Man overboard."
@@ -26,7 +53,7 @@ pub table baffled(person: Person) -> Str {
 }
 
 // How someone puts the old subject aside, when you've given them a better one.
-pub fn dismissal(person: Person, gist: Str) -> Text {
+fn dismissal(person: Person, gist: Str) -> Text {
   match person {
     :pomfret => "Never mind {gist}."
     :teo => "Leaving {gist} aside…"
