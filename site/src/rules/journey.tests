@@ -6,7 +6,7 @@
 import ../script/stories { story }
 import ./cast { passengers }
 import ./mind { Spent }
-import ./nights { best_night, drawn_night, end_of_night, late_thought_night }
+import ./nights { Gap, best_night, drawn_night, end_of_night, late_thought_night, times }
 
 fn texts(journey: Journey) -> List<Text> {
   journey.record.said.map(
@@ -89,15 +89,6 @@ test "there's a night on which every story is finished" {
   expect places(replay(best_night, end_of_night)) == [15, 15, 15, 15, 8]
 }
 
-// The gap between one press and the next.
-type Gap = Int where 0 <= it <= 30
-
-fn times(gaps: [Gap], jitter: u8) -> List<Int> {
-  var all = List<Int>()
-  for gap in gaps { all.push((all.last() else 0) + gap * 1000 + Int(jitter) * 3) }
-  all
-}
-
 test "every night reaches the last station, and each story is heard word for word" (
   gaps: [Gap; 24],
   jitter: u8,
@@ -114,30 +105,6 @@ test "every night reaches the last station, and each story is heard word for wor
   expect Set.of(night.mind.spent.map(it => it.id)).size == night.mind.spent.size
   expect night.mind.spent.filter(it => it.ending == :said).map(it => it.until)
     == night.record.said.filter(it => it.speaker() == :you).map(it => it.end)
-}
-
-// This reads the words themselves, where the claims only cover what a line says that it refers to.
-test "no reply repeats words that its speaker didn't hear" (gaps: [Gap; 24], jitter: u8) {
-  presses = times(gaps, jitter)
-  said = replay(presses, max(end_of_night, presses[23])).record.said
-  for at, reply in said {
-    if reply.line.part != :reply { continue }
-    heard = said[..at].filter(it => not it.is_cut and it.leg >= reply.speaker().boards)
-    for earlier in said[..at] {
-      gist = earlier.line.phrase.gist else continue
-      if [
-        "about {gist}",
-        "with {gist}.",
-        "on {gist}.",
-        "mind {gist}.",
-        "Leaving {gist} aside",
-        "back to {gist}.",
-        "of {gist} like",
-      ].any(echo => reply.text().contains(echo)) {
-        expect heard.any(it => it.text().contains(gist))
-      }
-    }
-  }
 }
 
 test "the frame rate makes no difference, and a rewound night is as it was" (

@@ -14,6 +14,18 @@ pub const best_night: List<Int> = [
 // "There's always someone listening" occurs to you 3.8 seconds before the last station.
 pub const late_thought_night: List<Int> = [122_159, 154_751, 194_309]
 
+// Mr. Pomfret is cut off until the captain has boarded, so that she hears of the green upright.
+pub const late_upright_night: List<Int> = [8200, 32_800, 52_500]
+
+// The gap between one press and the next.
+pub type Gap = Int where 0 <= it <= 30
+
+pub fn times(gaps: [Gap], jitter: u8) -> List<Int> {
+  var all = List<Int>()
+  for gap in gaps { all.push((all.last() else 0) + gap * 1000 + Int(jitter) * 3) }
+  all
+}
+
 // A whole night that follows the best one for a while, so that the late stories and asides come up.
 // After that each thought is held for a time, and then blurted out, said politely or left unsaid.
 pub fn drawn_night(seed: u32) -> Journey {

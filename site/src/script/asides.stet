@@ -13,7 +13,7 @@ fn aside(speaker: Person, text: Str, needs: List<Text>, connection: Text? = none
 pub const asides: List<Aside> = [
   aside(:captain, "Evening. Shift [those feet], somebody.", []),
   aside(:adair, "Is [this seat] free? Oh, lovely, it's warm.", []),
-  aside(:captain, "A piano, in [a lighthouse]? No. Couldn't be.", ["a green upright"]),
+  aside(:captain, "An upright, in [a lighthouse]? No. Couldn't be.", ["a green upright"]),
   aside(:pomfret, "Flat on [the fifth note], eh? I'd blame the instrument.", [
     "stopped me at the fifth note",
     "playing it flat",
@@ -58,7 +58,10 @@ pub const asides: List<Aside> = [
     ["supposed that nobody heard", "grew up in the lighthouse", "the brown suitcase"],
     connection: "The keeper's daughter got her father's money back.",
   ),
-  aside(:quiet, "Oh, no. It had [a lovely tone].", ["That piano was faulty"]),
+  aside(:quiet, "Oh, no. It had [a lovely tone].", [
+    "That piano was faulty",
+    "wrote that it had a lovely tone",
+  ]),
   aside(
     :quiet,
     "And [that boy] is still playing my wrong note.",
