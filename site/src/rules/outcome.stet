@@ -9,6 +9,24 @@ pub type Fate = finished | broken_off(last_words: Text?) | untold
 
 pub fn fate(record: Transcript, person: Person) -> Fate {
   claim (result == :finished) == (record.place(person) >= story(person).size)
+  claim if person != :you {
+    (result == :finished) == any said in record.said {
+      said.line.speaker == person
+        and not said.is_cut
+        and said.line.part == :story(story(person).size - 1)
+    }
+  }
+
+  claim if person != :you {
+    (result == :untold) == every said in record.said {
+      said.line.speaker != person or said.line.part is not :story(_)
+    }
+  }
+
+  // The ending never quotes words that were cut off.
+  claim if result is :broken_off(some(words)) {
+    any said in record.said { said.advances(person) and said.line.phrase.text == words }
+  }
 
   if record.place(person) >= story(person).size { return :finished }
   if not record.said.any(it => it.speaker() == person and it.line.part is :story(_)) {
@@ -22,6 +40,10 @@ pub fn fate(record: Transcript, person: Person) -> Fate {
 }
 
 pub fn headline(record: Transcript) -> Text {
+  claim result.ends_with("the quiet passenger never spoke.")
+    == every said in record.said { said.line.speaker != :quiet }
+  claim result.ends_with("the quiet passenger told hers.") == (fate(record, :quiet) == :finished)
+
   count = passengers.count(person => person != :quiet and fate(record, person) == :finished)
   talkers = match count {
     0 => "No talker got to the end"
@@ -31,13 +53,21 @@ pub fn headline(record: Transcript) -> Text {
     else => "All four talkers got to the end"
   }
 
-  quiet = match fate(record, :quiet) {
-    :finished => "the quiet passenger told hers"
-    :broken_off(_) => "the quiet passenger began to speak"
-    :untold => "the quiet passenger never spoke"
+  quiet = if fate(record, :quiet) == :finished {
+    "the quiet passenger told hers"
+  } else if record.said.any(it => it.speaker() == :quiet) {
+    "the quiet passenger began to speak"
+  } else {
+    "the quiet passenger never spoke"
   }
 
-  "{talkers} of a story, and {quiet}."
+  text = "{talkers} of a story, and {quiet}."
+
+  // The last letter tells the three endings apart.
+  prove text[text.size - 2] == quiet[quiet.size - 1]
+  prove if text.ends_with("the quiet passenger never spoke.") { text[text.size - 2] == 'e' }
+  prove if text.ends_with("the quiet passenger told hers.") { text[text.size - 2] == 's' }
+  text
 }
 
 pub const possible_connections = asides.count(aside => aside.connection is not none)
