@@ -1,6 +1,7 @@
 // One night on the train. Only two things change it: time passes, or you press to speak. Nothing
 // is random, so the times of your presses decide all that happens.
 import ./cast { Person }
+import ./lines { has_story_left }
 import ./mind { Held, Mind }
 import ./remark { ThoughtId, remark }
 import ./route { Leg, stop_length }
@@ -38,6 +39,15 @@ pub type Journey {
     if last.line.part is :remark(_, reading) {
       @favorite == turns.floor_after(@record, reading, @train.leg)
     }
+  }
+
+  // The company waits only for someone who's here with more to tell, and for 3.2 seconds at most.
+  claim if @train.arrival is none and @favorite is some(person) {
+    person.is_aboard(@train.leg)
+      and has_story_left(@record, person)
+      and @record.said.last() is some(last)
+      and @next is some(next)
+      and next.start <= max(last.end, @train.under_way) + 3200
   }
 
   // Until the last station, no silence is long enough for an interrupted speaker and goes unused.

@@ -88,6 +88,11 @@ pub fn next_utterance(record: Transcript, lull: Lull) -> Utterance? {
 
   claim if result is some(next) { is_in_order(record, lull, next) }
   claim uses_the_room(record, lull.leg, lull.since, lull.favorite, result)
+  claim if lull.favorite is some(person)
+      and person.is_aboard(lull.leg)
+      and has_story_left(record, person) {
+    result is some(next) and next.start <= lull.since + 3200
+  }
 
   var first: Utterance? = none
   for person in passengers {
@@ -118,6 +123,10 @@ fn bid(record: Transcript, person: Person, lull: Lull) -> Bid? {
 
   claim if result is some(offer) { offer.is_resumed == is_waiting(record.said, person) }
   claim if is_waiting(record.said, person) { result?.wait == patience(person, lull.favorite) }
+
+  claim if lull.favorite == person and has_story_left(record, person) {
+    result is some(offer) and offer.wait <= 3200
+  }
 
   // No new line ties with one that's being resumed, since it might win.
   claim if result is some(offer) and not offer.is_resumed {
@@ -224,6 +233,13 @@ pub fn next_favorite(record: Transcript, favorite: Person?, leg: Leg) -> Person?
   claim if result is some(person) { person.is_aboard(leg) and has_story_left(record, person) }
   claim if record.said.last()?.line.part is some(:remark(_, reading)) {
     result == floor_after(record, reading, leg)
+  }
+
+  // Only the quiet passenger gets the floor without a remark of yours.
+  claim if result is some(person)
+      and record.said.last() is some(latest)
+      and latest.line.part is not :remark(_, _) {
+    person == favorite or (person == :quiet and latest.line.speaker == :quiet)
   }
 
   last = try record.said.last()
