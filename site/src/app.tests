@@ -15,6 +15,15 @@ test "captions come a word at a time, under the speaker's name" {
   expect tab.texts(css(".word.falling")) == ["for", "a", "lighthouse."]
 }
 
+test "a screen reader is given each phrase whole, and nothing in a silence" {
+  tab = take_seat()
+  wait(10_100ms)
+  expect tab.texts(css("[role=log]"))
+    == ["Mr. Pomfret: which was a green upright, for a lighthouse."]
+  wait(2s)
+  expect tab.texts(css("[role=log]")) == [""]
+}
+
 test "speaking as the pitch falls on a statement changes the subject" {
   tab = speak_after(11_300ms)
   expect tab.has_text("Speak", "Next…")

@@ -170,3 +170,21 @@ test "whoever you answer or set off is the next to speak, unless they're shy or 
     expect said[at + 1].speaker() == person and said[at + 1].line.part == :reply
   }
 }
+
+test "a night that gets well into the stories also ends, and going back restores it" (seed: u32) {
+  night = drawn_night(seed)
+  expect night.is_over() and night.now <= end_of_night
+  expect night.rewound_to(night.now) == night
+
+  // Going back to a thought and pressing as you did before gives the same night.
+  thought = night.mind.spent[Int(seed) % night.mind.spent.size]
+  var again = night.rewound_to(thought.since - 2500)
+  expect again.mind.spent.all(it => it.id != thought.id)
+  for press in night.presses[again.presses.size..] {
+    again.advance_to(press)
+    again.speak()
+  }
+
+  again.advance_to(night.now)
+  expect again == night
+}
