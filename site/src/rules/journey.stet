@@ -170,7 +170,6 @@ pub fn Journey.advance_to(edit self, time: Int) {
   claim @keeps_its_thought(old self, time)
 
   while @next_event() is some(at) and at <= time {
-    invariant @follows_from(old self) and @keeps_its_thought(old self, time)
     invariant identical(self, old self)
       or (old @now <= @now <= time
         and @has_heard_out(old self)
