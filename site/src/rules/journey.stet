@@ -124,9 +124,11 @@ pub fn Journey.remark_of(self, thought: ThoughtId) -> (Reading, Utterance)? {
   if number == thought { (reading, @record.said[said.line.refers_to[0]]) } else { none }
 }
 
-// Nothing is unsaid, and no thought is lost without a trace, which would let it come again.
+// Time makes no presses, takes back no words, and loses no thought without a trace, which would let
+// it come again.
 pub spec fn Journey.follows_from(self, earlier: Journey) -> Bool {
-  @record.said.starts_with(earlier.record.said)
+  @presses == earlier.presses
+    and @record.said.starts_with(earlier.record.said)
     and @mind.spent.starts_with(earlier.mind.spent)
     and if earlier.mind.held is some(held) {
       (@mind.held?.id == held.id and @mind.spent.size == earlier.mind.spent.size)
