@@ -1,5 +1,5 @@
 import test_tabs { becomes_true, css, wait }
-import ../driver { Silent, take_seat }
+import ../driver { Silent, take_seat, verdict }
 import ../sound/loudspeaker { Loudspeaker }
 
 with test_tabs, Loudspeaker = Silent {}
@@ -22,4 +22,15 @@ test "a thought says whom it might set off" {
   wait(7s)
   expect tab.texts(css(".thought small"))
     == ["It might set off Teo · Speak when you hear a voice fall."]
+}
+
+test "letting go of the Speak button doesn't blurt out a thought that came while it was down" {
+  tab = take_seat()
+  wait(5s)
+  tab.hover("Speak")
+  tab.pointer_down()
+  wait(1s)
+  tab.pointer_up()
+  expect verdict(tab) == ""
+  expect tab.texts(css(".thought q")) == ["Everyone gets it wrong the first time."]
 }
