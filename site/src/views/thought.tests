@@ -1,5 +1,7 @@
-import test_tabs { becomes_true, css, wait }
+import test_tabs { BrowserTab, becomes_true, css, open_blank_tab, wait }
 import ../driver { Silent, take_seat, verdict }
+import ../rules/journey { replay }
+import ../rules/utterance { Part, Utterance }
 import ../sound/loudspeaker { Loudspeaker }
 
 with test_tabs, Loudspeaker = Silent {}
@@ -33,4 +35,60 @@ test "letting go of the Speak button doesn't blurt out a thought that came while
   tab.pointer_up()
   expect verdict(tab) == ""
   expect tab.texts(css(".thought q")) == ["Everyone gets it wrong the first time."]
+}
+
+type Control = mouse | finger | space | enter
+
+fn push(tab: BrowserTab, control: Control) {
+  match control {
+    :mouse => {
+      tab.hover("Speak")
+      tab.pointer_down()
+    }
+    :finger => tab.finger_down("Speak", 20.0, 20.0)
+    :space | :enter => tab.key_down(control.name)
+  }
+}
+
+fn let_go(tab: BrowserTab, control: Control) {
+  match control {
+    :mouse => tab.pointer_up()
+    :finger => tab.finger_up()
+    :space | :enter => {
+      tab.key_repeat(control.name)
+      tab.key_up(control.name)
+    }
+  }
+}
+
+// Which thoughts you said, and how each was taken.
+fn remarks(said: [Utterance]) -> List<Part> {
+  said.filter(it => it.speaker() == :you).map(it => it.line.part)
+}
+
+test "however you press and however long you hold it, that's one press, made as it goes down" {
+  set_time_limit(120s)
+  control = each(Control.mouse, :finger, :space, :enter)
+
+  // Held until the first thought comes, until the pitch falls, and until the next thought comes.
+  (down, up) = each((5250, 6250), (10_250, 11_250), (7250, 17_250))
+  tab = open_blank_tab()
+  if control == :finger { tab.add_touch_screen() }
+  tab.visit("/")
+  tab.set_frame_rate(4)
+  tab.click("Take your seat")
+  wait(Duration.from_ms(down))
+  push(tab, control)
+  wait(Duration.from_ms(up - down))
+  let_go(tab, control)
+  wait(2s)
+  expect remarks(Loudspeaker.say.calls.map(call => call.args.said))
+    == remarks(replay([down], up + 10_000).record.said)
+}
+
+test "a click with no press before it speaks too, as a screen reader's may be" {
+  tab = take_seat()
+  wait(7s)
+  tab.fire_event("Speak", "click")
+  expect verdict(tab).starts_with("An interruption")
 }
