@@ -86,7 +86,19 @@ pub fn tone(reading: Reading) -> Literal {
 // It acts as the pointer goes down, since the moment is everything. It's never disabled outright,
 // which would take the focus from it.
 view SpeakButton() {
+  var went_down = false
   live is_ready = game.journey.mind.held?.is_ready == true
+
+  fn go_down() {
+    @went_down = true
+    game.speak()
+  }
+
+  // The click that comes of letting go isn't a second press. A key's click has a count of 0.
+  fn click(count: Int) {
+    if not @went_down or count == 0 { game.speak() }
+    @went_down = false
+  }
 
   <button
     id="speak"
@@ -94,8 +106,8 @@ view SpeakButton() {
     autofocus
     aria-label="Speak"
     aria-disabled={not game.journey.can_speak()}
-    on.pointerdown={if event.button == 0 { game.speak() }}
-    on.click={game.speak()}
+    on.pointerdown={if event.button == 0 { go_down() }}
+    on.click={click(event.click_count)}
   >
     if @is_ready { "Next…" } else { "Speak" }
     <kbd class="wide-only">"Space"</kbd>
