@@ -1,5 +1,8 @@
 import test_tabs { BrowserTab, css, open_tab, wait }
 import ../driver { Silent }
+import ../rules/caption { words_spoken }
+import ../rules/journey { Journey }
+import ../rules/melody { Melody }
 import ../sound/loudspeaker { Loudspeaker }
 
 with test_tabs, Loudspeaker = Silent {}
@@ -26,4 +29,37 @@ test "by ear, the words of a fall aren't picked out" {
   tab = ride(true)
   wait(12_250ms)
   expect tab.count(css(".word")) == 8 and tab.count(css(".word.falling")) == 0
+}
+
+// Which of the words are lower than the one before.
+fn steps_down(depths: [F64]) -> List<Int> {
+  var found = List<Int>()
+  for at in 1..depths.size {
+    if depths[at] > depths[at - 1] { found.push(at) }
+  }
+
+  found
+}
+
+test "at each moment the captions show the pitch that the voice has, or none of it by ear" {
+  set_time_limit(120s)
+  is_by_ear = each(false, true)
+  tab = ride(is_by_ear)
+  var night = Journey(), falls = 0
+  for _ in 0..80 {
+    wait(500ms)
+    night.advance_to(night.now + 500)
+    said = night.speaking() else continue
+    words = words_spoken(said, Melody(said), night.now)
+    expect tab.texts(css(".word")) == words.map(it => it.text)
+
+    shown = words.filter(_ => not is_by_ear)
+    expect tab.texts(css(".word.falling")) == shown.filter(it => it.is_falling).map(it => it.text)
+
+    // A word is placed to the nearest fifth of a semitone.
+    expect steps_down(depths(tab)) == steps_down(shown.map(it => (it.drop * 5.0).round()))
+    if words.any(it => it.drop > 1.0) { falls += 1 }
+  }
+
+  expect falls >= 5
 }
