@@ -26,8 +26,6 @@
 .long { font-size: 0.8em }
 .word { position: relative; animation: appear 140ms ease-out }
 .word.falling { color: var(--brass) }
-.by-ear .announcement { grid-column: -2; color: var(--dim); font-style: italic }
-.word { position: static; color: inherit }
 
 @keyframes appear { from { opacity: 0 } }
 

@@ -33,7 +33,7 @@ pub view Captions() {
 
   live before: Utterance? = game.journey.record.said.get(@count - (if @is_silent { 2 } else { 1 }))
 
-  <section class="captions" class.by-ear={settings.is_by_ear} aria-label="Captions">
+  <section class="captions" aria-label="Captions">
     <p class="before">
       if @before is some(said) {
         <span class="who voice-{said.speaker().name}">{said.speaker().title}</span>
@@ -56,14 +56,16 @@ pub view Captions() {
 
 view Caption(said: Utterance) {
   live melody = Melody(said)
+  live shows_pitch = not settings.is_by_ear
 
   <span class="who voice-{said.speaker().name}">{said.speaker().title}</span>
   <span class="words" class.long={said.text().size > 60}>
     for position, word in words_spoken(said, @melody, game.now) key position {
+      drop = if @shows_pitch { word.drop } else { 0.0 }
       <span
         class="word"
-        class.falling={word.is_falling}
-        style.top="{(word.drop * 0.05).round_to(2)}em"
+        class.falling={@shows_pitch and word.is_falling}
+        style.top="{(drop * 0.05).round_to(2)}em"
       >
         "{word.text} "
       </span>

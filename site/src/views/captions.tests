@@ -52,6 +52,7 @@ test "at each moment the captions show the pitch that the voice has, or none of 
     said = night.speaking() else continue
     words = words_spoken(said, Melody(said), night.now)
     expect tab.texts(css(".word")) == words.map(it => it.text)
+    if words.is_empty() { continue }
 
     shown = words.filter(_ => not is_by_ear)
     expect tab.texts(css(".word.falling")) == shown.filter(it => it.is_falling).map(it => it.text)

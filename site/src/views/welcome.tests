@@ -76,5 +76,5 @@ test "slower talk slows the captions and the voices alike, and playing by ear hi
   wait(14_400ms)
   expect caption(tab) == "which was a green"
   expect Loudspeaker.say.calls.last()?.args.pace == 0.7
-  expect tab.count(css(".pitch-line")) == 0 and tab.count(css(".captions.by-ear")) == 1
+  expect tab.count(css(".pitch-line")) == 0
 }
