@@ -1,5 +1,5 @@
 import test_tabs { open_tab, wait }
-import ./driver { Silent, speak_after, take_seat }
+import ./driver { Silent, speak_after, take_seat, verdict }
 
 with test_tabs, Loudspeaker = Silent {}
 
@@ -30,4 +30,17 @@ test "the rails fall silent at a station, which chimes once" {
   wait(55s)
   expect Loudspeaker.roll.calls[20..].any(call => call.args.speed == 0.0)
   expect Loudspeaker.play.calls.map(call => call.args.tune) == [:chime]
+}
+
+test "if the page stalls while a voice plays on, a press as it falls is still no interruption" {
+  tab = take_seat()
+  wait(9100ms)
+
+  // His voice has been playing since 9.0 seconds, and falls from 10.8 to 11.7.
+  tab.set_frame_rate(1)
+  wait(2200ms)
+  tab.press("space")
+  tab.set_frame_rate(10)
+  wait(2s)
+  expect verdict(tab).starts_with("A change of subject")
 }
