@@ -1,5 +1,6 @@
-import test_tabs { open_tab, wait }
+import test_tabs { BrowserTab, css, open_tab, wait }
 import ./driver { Silent, speak_after, take_seat, verdict }
+import ./rules/journey { replay }
 
 with test_tabs, Loudspeaker = Silent {}
 
@@ -43,4 +44,57 @@ test "if the page stalls while a voice plays on, a press as it falls is still no
   tab.set_frame_rate(10)
   wait(2s)
   expect verdict(tab).starts_with("A change of subject")
+}
+
+// The time in the night, going by how far the pitch line has scrolled.
+fn night_time(tab: BrowserTab) -> F64 {
+  transform = tab.attribute(css(".pitch-line > g"), "transform") else panic("it scrolls")
+  8100.0 - (transform.replace("translate(", "").cut(' ').0.to_float() else panic("by a number"))
+}
+
+table FrameRate | per_second: Int {
+  frozen        | 1
+  stalling      | 2
+  slow          | 4
+}
+
+test "however frames are dropped, the night keeps time with the voice, and skips no phrase" (
+  seconds: [FrameRate; 12],
+  is_unhurried: Bool,
+) {
+  set_time_limit(120s)
+  tab = open_tab("/")
+  tab.set_frame_rate(4)
+  if is_unhurried { tab.click("Slower talk") }
+  tab.click("Take your seat")
+  wait(3s)
+  var begun = 0, played = 0
+  for rate in seconds {
+    tab.set_frame_rate(rate.per_second)
+    for _ in 0..rate.per_second {
+      wait(1s / rate.per_second)
+      played += 1000 / rate.per_second
+      if voiced().size > begun { played = 0 }
+      begun = voiced().size
+      voice = Loudspeaker.say.calls.last()?.args else continue
+      reached = F64(voice.said.start + voice.elapsed) + F64(played) * voice.pace
+      if reached < F64(voice.said.end) { expect (night_time(tab) - reached).abs() <= 1.0 }
+    }
+  }
+
+  expect begun > 0 and Loudspeaker.say.calls.all(call => call.args.elapsed <= 250)
+  expect voiced() == replay([], 60_000).record.said[..begun].map(it => it.text())
+}
+
+test "a press between two late frames is taken by what the voice was doing just then" {
+  press = 9200 + 200 * each(0..13)
+  tab = take_seat()
+  wait(9100ms)
+  tab.set_frame_rate(1)
+  wait(Duration.from_ms(press - 9100))
+  tab.press("space")
+  tab.set_frame_rate(10)
+  wait(2s)
+  mine = Loudspeaker.say.calls.first_where(call => call.args.said.speaker() == :you)?.args.said
+  expect mine == replay([press], 20_000).record.said[3]
 }
