@@ -28,7 +28,7 @@ pub fn press(event: KeyEvent) {
   chosen = @listener.press(event, available(game.phase)) else return
   if event.repeat { return }
   match chosen {
-    :speak => game.speak()
+    :speak => game.speak(event.time_stamp)
     :pause => game.pause()
     :ride_on => game.ride_on()
     :mute => settings.toggle_sound()

@@ -8,7 +8,8 @@ import ./sound/loudspeaker { Loudspeaker }
 
 pub type Phase = boarding | riding | paused | arrived
 
-// A page that stalls for longer than this loses the time, so that you don't miss a phrase.
+// A page that stalls for longer than this loses the time, so that you don't miss a phrase. But a
+// voice plays on through a stall, so the night keeps up with it to the end of its phrase.
 const longest_frame = 250.0
 
 // Going back to a thought gives you this long to find your bearings.
@@ -16,6 +17,10 @@ const run_up = 2500
 
 pub var phase = Phase.boarding
 pub var journey = Journey()
+
+// The journey's time with its fraction, and when the browser's clock was last read for it.
+var exact_time = 0.0
+var read_at: F64? = none
 
 pub live now = @journey.now
 pub live speaking: Utterance? = @journey.speaking()
@@ -36,6 +41,8 @@ pub fn ride_on() {
   Loudspeaker.switch_on()
   Loudspeaker.hush()
   Loudspeaker.set_muted(settings.is_muted)
+  @exact_time = F64(@journey.now)
+  @read_at = none
   @phase = :riding
 }
 
@@ -43,21 +50,26 @@ pub fn pause() {
   if @phase == :riding { @phase = :paused }
 }
 
-pub fn speak() {
-  if @phase == :riding { @journey.speak() }
+// A press counts at its event's time stamp, which may be well after the last frame.
+pub fn speak(time_stamp: F64) {
+  if @phase != :riding { return }
+  catch_up(time_stamp)
+  @journey.speak()
+}
+
+fn catch_up(time_stamp: F64) {
+  gap = time_stamp - (@read_at else time_stamp)
+  if gap < 0.0 { return }
+  @read_at = time_stamp
+  left_to_hear = @speaking.map(said => said.end - @now) else 0
+  @exact_time += min(gap * settings.pace, max(longest_frame * settings.pace, F64(left_to_hear)))
+  @journey.advance_to(@exact_time.to_int() else panic("a time stamp is finite"))
 }
 
 task ride {
   run while @phase == :riding
 
-  var time = F64(@journey.now), last_frame = await Window.next_frame()
-  while not @journey.is_over() {
-    frame = await Window.next_frame()
-    time += min(frame - last_frame, longest_frame) * settings.pace
-    last_frame = frame
-    @journey.advance_to(time.to_int() else panic("a frame's time is finite"))
-  }
-
+  while not @journey.is_over() { catch_up(await Window.next_frame()) }
   @phase = :arrived
 }
 

@@ -89,14 +89,14 @@ view SpeakButton() {
   var went_down = false
   live is_ready = game.journey.mind.held?.is_ready == true
 
-  fn go_down() {
+  fn go_down(press: PointerEvent) {
     @went_down = true
-    game.speak()
+    game.speak(press.time_stamp)
   }
 
   // The click that comes of letting go isn't a second press. A key's click has a count of 0.
-  fn click(count: Int) {
-    if not @went_down or count == 0 { game.speak() }
+  fn click(press: PointerEvent) {
+    if not @went_down or press.click_count == 0 { game.speak(press.time_stamp) }
     @went_down = false
   }
 
@@ -106,8 +106,8 @@ view SpeakButton() {
     autofocus
     aria-label="Speak"
     aria-disabled={not game.journey.can_speak()}
-    on.pointerdown={if event.button == 0 { go_down() }}
-    on.click={click(event.click_count)}
+    on.pointerdown={if event.button == 0 { go_down(event) }}
+    on.click={click(event)}
   >
     if @is_ready { "Next…" } else { "Speak" }
     <kbd class="wide-only">"Space"</kbd>
