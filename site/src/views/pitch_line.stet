@@ -14,7 +14,7 @@ pub view PitchLine() {
   <svg class="pitch-line" viewBox="0 -6 {span} 15" preserveAspectRatio="none" aria-hidden={true}>
     <path class="level" d="M0 0 H{span}"/>
     <g transform="translate({span * 9 / 10 - game.now} 0)">
-      for said in @recent key said.start { <Trace said={said} until={said.end}/> }
+      for said in @recent key (said.start, said.speaker()) { <Trace said={said} until={said.end}/> }
       if game.speaking is some(said) { <Trace said={said} until={game.now} key={said.start}/> }
     </g>
   </svg>

@@ -20,3 +20,10 @@ test "a phrase that's cut off ends at a mark, and never falls" {
   wait(2s)
   expect tab.count(css(".voice-pomfret .cut")) == 1 and tab.count(css(".voice-pomfret .fall")) == 0
 }
+
+test "a phrase that's cut off as it begins and your remark each keep their own trace" {
+  tab = speak_after(9003ms)
+  wait(4s)
+  expect tab.count(css(".voice-pomfret .cut")) == 1 and tab.count(css(".voice-you .fall")) == 1
+  expect tab.attribute(css(".pitch-line .voice-you"), "transform") == "translate(9003 0)"
+}

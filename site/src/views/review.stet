@@ -31,7 +31,7 @@ view Score() {
       <div class="stave voice-{person.name}">
         <b>{person.title}</b>
         <svg viewBox="0 0 {game.now} 10" preserveAspectRatio="none" aria-hidden={true}>
-          for said in game.journey.record.said key said.start {
+          for at, said in game.journey.record.said key at {
             if said.speaker() != person { continue }
             <rect class={kind(said)} x={said.start} width={said.end - said.start} height="10"/>
           }
