@@ -55,6 +55,11 @@ pub type Journey {
     turns.uses_the_room(@record, @train.leg, max(last.end, @train.under_way), @favorite, @next)
   }
 
+  // Nor does one go on any sooner. Time in a station isn't room.
+  claim if @next is some(next) and @record.said.last() is some(last) {
+    turns.waits_for_room(next, max(last.end, @train.under_way), @favorite)
+  }
+
   // The thought that you hold is fresh, or was when you pressed to say it.
   claim if @mind.held is some(held) {
     held.since <= @now

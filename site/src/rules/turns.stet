@@ -80,6 +80,11 @@ pub spec fn comes_in_by(next: Utterance, time: Int) -> Bool {
   next.start < time or (next.start == time and (next.is_resumed or next.line.speaker == :you))
 }
 
+// Nobody who was cut off goes on until the silence that began at `since` has lasted their patience.
+pub spec fn waits_for_room(next: Utterance, since: Int, favorite: Person?) -> Bool {
+  if next.is_resumed { next.start >= since + patience(next.line.speaker, favorite) }
+}
+
 // What will be said next, unless you speak first.
 pub fn next_utterance(record: Transcript, lull: Lull) -> Utterance? {
   proved require if record.said.last() is some(last) {
@@ -88,6 +93,7 @@ pub fn next_utterance(record: Transcript, lull: Lull) -> Utterance? {
 
   claim if result is some(next) { is_in_order(record, lull, next) }
   claim uses_the_room(record, lull.leg, lull.since, lull.favorite, result)
+  claim if result is some(next) { waits_for_room(next, lull.since, lull.favorite) }
   claim if lull.favorite is some(person)
       and person.is_aboard(lull.leg)
       and has_story_left(record, person) {
