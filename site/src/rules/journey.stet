@@ -42,12 +42,14 @@ pub type Journey {
   }
 
   // The company waits only for someone who's here with more to tell, and for 3.2 seconds at most.
+  // Meanwhile the others leave the floor to them.
   claim if @train.arrival is none and @favorite is some(person) {
     person.is_aboard(@train.leg)
       and has_story_left(@record, person)
       and @record.said.last() is some(last)
       and @next is some(next)
       and next.start <= max(last.end, @train.under_way) + 3200
+      and turns.leaves_the_floor(@record, next.line, person)
   }
 
   // Until the last station, no silence is long enough for an interrupted speaker and goes unused.

@@ -85,6 +85,22 @@ pub spec fn waits_for_room(next: Utterance, since: Int, favorite: Person?) -> Bo
   if next.is_resumed { next.start >= since + patience(next.line.speaker, favorite) }
 }
 
+// While the company waits for someone, another passenger may only reply to you, make an aside or
+// finish a turn. But Mr. Pomfret talks over the quiet passenger if she has yet to begin
+// her story, and he to finish his.
+pub spec fn leaves_the_floor(record: Transcript, line: Line, awaited: Person) -> Bool {
+  if line.speaker == awaited or line.speaker == :you { return true }
+  if is_waiting(record.said, line.speaker) { return false }
+  line.part is :reply | :aside(_)
+    or (record.said.last() is some(last)
+      and last.line.speaker == line.speaker
+      and last.line.phrase.cadence == :more_to_come)
+    or (line.speaker == :pomfret
+      and awaited == :quiet
+      and record.place(:quiet) == 0
+      and has_story_left(record, :pomfret))
+}
+
 // What will be said next, unless you speak first.
 pub fn next_utterance(record: Transcript, lull: Lull) -> Utterance? {
   proved require if record.said.last() is some(last) {
@@ -97,7 +113,9 @@ pub fn next_utterance(record: Transcript, lull: Lull) -> Utterance? {
   claim if lull.favorite is some(person)
       and person.is_aboard(lull.leg)
       and has_story_left(record, person) {
-    result is some(next) and next.start <= lull.since + 3200
+    result is some(next)
+      and next.start <= lull.since + 3200
+      and leaves_the_floor(record, next.line, person)
   }
 
   var first: Utterance? = none
@@ -132,6 +150,10 @@ fn bid(record: Transcript, person: Person, lull: Lull) -> Bid? {
 
   claim if lull.favorite == person and has_story_left(record, person) {
     result is some(offer) and offer.wait <= 3200
+  }
+
+  claim if lull.favorite is some(awaited) and result is some(offer) and offer.wait <= 3200 {
+    leaves_the_floor(record, offer.line, awaited)
   }
 
   // No new line ties with one that's being resumed, since it might win.
