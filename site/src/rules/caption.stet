@@ -1,4 +1,4 @@
-// The words of an utterance that have been spoken so far. Words that were cut off never show.
+// The words of an utterance that have been spoken so far. No word after a cut ever shows.
 import ./melody { Melody }
 import ./utterance { Utterance }
 
