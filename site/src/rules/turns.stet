@@ -86,8 +86,8 @@ pub spec fn waits_for_room(next: Utterance, since: Int, favorite: Person?) -> Bo
 }
 
 // While the company waits for someone, another passenger may only reply to you, make an aside or
-// finish a turn. But Mr. Pomfret talks over the quiet passenger if she has yet to begin
-// her story, and he to finish his.
+// finish a turn. But Mr. Pomfret may get in ahead of the quiet passenger, if she has yet to begin
+// her story and he to finish his.
 pub spec fn leaves_the_floor(record: Transcript, line: Line, awaited: Person) -> Bool {
   if line.speaker == awaited or line.speaker == :you { return true }
   if is_waiting(record.said, line.speaker) { return false }
