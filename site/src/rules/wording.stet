@@ -19,7 +19,7 @@ pub spec fn keeps_to_the_script(past: [Utterance], line: Line) -> Bool {
       and line.speaker == aside.speaker
       and line.phrase == aside.phrase
       and lists_all(past, line.refers_to, aside.needs)
-    :reply => is_made_from_what_it_lists(past, line)
+    :reply => is_made_from_what_it_lists(past, line) and leans_on_no_untold_story(past, line)
   }
 }
 
@@ -44,4 +44,18 @@ pub spec fn is_made_from_what_it_lists(past: [Utterance], line: Line) -> Bool {
   before = past.get(line.refers_to[1]) else return false
   mine.line.refers_to == line.refers_to[1..]
     and retorts.reply(number, reading, line.speaker, before.line.phrase.gist) == line.phrase
+}
+
+// Unless the phrase that you answered was part of the speaker's own story, their reply is the one
+// that makes sense without it.
+pub spec fn leans_on_no_untold_story(past: [Utterance], line: Line) -> Bool {
+  at = line.refers_to.first() else return false
+  mine = past.get(at) else return false
+  :remark(number, :answer(_)) = mine.line.part else return true
+  before = mine.line.refers_to.first() else return false
+  answered = past.get(before) else return false
+  (answered.line.speaker == line.speaker and answered.line.part is :story(_))
+    or (thoughts.get(number) is some(thought)
+      and thought.reply_by(line.speaker) is some(text)
+      and line.phrase == Phrase(text))
 }

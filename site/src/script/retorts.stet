@@ -15,7 +15,8 @@ pub fn reply(number: Int, reading: Reading, person: Person, gist: Text?) -> Phra
 
 fn reply_text(number: Int, reading: Reading, person: Person, gist: Text?) -> Text? {
   match reading {
-    :answer(asker) if person == asker => thoughts[number].reply_by(person)
+    :answer(asker) if person == asker =>
+      thoughts[number].story_reply_by(person) else thoughts[number].reply_by(person)
     :change_of_subject(reminded) if person == reminded => {
       pickup = try thoughts[number].pickup
       if gist is some(words) { "{dismissal(person, words)} {pickup}" } else { pickup }

@@ -1,6 +1,7 @@
 import ../rules/journey { replay }
-import ../rules/nights { end_of_night }
+import ../rules/nights { drawn_night, end_of_night }
 import ../rules/utterance { Line, Part }
+import ./stories { story }
 
 // Your last remark, the phrase that it followed, and the two lines that came next.
 data Exchange { heard: Line, remark: Line, reply: Line, next: Line }
@@ -52,4 +53,16 @@ test "answered after her greeting, Mrs. Adair doesn't reply as if you'd heard ab
   expect exchange.remark.phrase.text == "I'd want it in writing."
   expect exchange.is_an_answer_to(:adair)
   expect exchange.reply.phrase.text != "It is in writing, dear. That's the difficulty."
+}
+
+test "a reply leans on the speaker's story just when you answered a phrase of it" (seed: u32) {
+  said = drawn_night(seed).record.said.map(it => it.line)
+  for reply in said.filter(line => line.part == :reply) {
+    remark = said[reply.refers_to[0]]
+    :remark(number, reading) = remark.part else panic("a reply lists the remark first")
+    heard = said[remark.refers_to[0]].phrase
+    is_in_story = reading == :answer(reply.speaker) and story(reply.speaker).has(heard)
+    leaning = thoughts[number].story_reply_by(reply.speaker) else continue
+    expect reply.phrase.text.contains(leaning) == is_in_story
+  }
 }

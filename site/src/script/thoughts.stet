@@ -4,16 +4,24 @@ import ../rules/route { Leg }
 
 // As a change of subject, a thought reminds one passenger of their story, and they take it up
 // with `pickup`, unless they're too shy. As an answer, it gets a reply from whoever you answered.
+//
+// A pickup and each of `replies` has to make sense to someone who has heard none of the speaker's
+// story. A reply that leans on it, even for what their job was, goes in `story_replies`.
 pub data Thought {
   text: Text,
   reminds: Person,
   from_leg: Leg = 0,
   pickup: Text? = none,
   replies: List<(Person, Text)>,
+  story_replies: List<(Person, Text)> = [],
 }
 
 pub fn Thought.reply_by(self, person: Person) -> Text? {
   @replies.first_where(reply => reply.0 == person)?.1
+}
+
+pub fn Thought.story_reply_by(self, person: Person) -> Text? {
+  @story_replies.first_where(reply => reply.0 == person)?.1
 }
 
 // They occur to you in this order, as far as the company allows.
@@ -24,8 +32,10 @@ pub const thoughts: List<Thought> = [
     pickup: "I did, this morning.",
     replies: [
       (:pomfret, "Some of us make a career of it."),
-      (:teo, "This was more like the four hundredth."),
       (:captain, "At sea you don't get a second."),
+    ],
+    story_replies: [
+      (:teo, "This was more like the four hundredth."),
       (:adair, "That's what the little rubber stamp is for."),
     ],
   },
@@ -35,9 +45,11 @@ pub const thoughts: List<Thought> = [
     pickup: "You don't, you know. Not always.",
     replies: [
       (:pomfret, "I used to have that on my card."),
+      (:adair, "Not at second class, dear."),
+    ],
+    story_replies: [
       (:teo, "Well, I was taught for free."),
       (:captain, "The fare was ninepence, so that's about right."),
-      (:adair, "Not at second class, dear."),
     ],
   },
   Thought {
@@ -58,6 +70,8 @@ pub const thoughts: List<Thought> = [
     replies: [
       (:pomfret, "Which is why I stay on the carpet."),
       (:teo, "That's weirdly comforting, thanks."),
+    ],
+    story_replies: [
       (:captain, "This was at sea. Do keep up."),
       (:adair, "You've never worked a pension day."),
     ],
@@ -68,9 +82,11 @@ pub const thoughts: List<Thought> = [
     pickup: "A song is sort of my whole problem.",
     replies: [
       (:pomfret, "Then I shall want ten per cent."),
-      (:teo, "There is. It's only got eight bars."),
       (:captain, "Sing it and I'll put you off the train."),
       (:adair, "Oh, I hope it's one with a chorus."),
+    ],
+    story_replies: [
+      (:teo, "There is. It's only got eight bars."),
     ],
   },
   Thought {
@@ -78,9 +94,11 @@ pub const thoughts: List<Thought> = [
     reminds: :captain,
     pickup: "You don't know what weather is.",
     replies: [
+      (:captain, "First sensible thing I've heard tonight."),
+    ],
+    story_replies: [
       (:pomfret, "So did I, in the official report."),
       (:teo, "I tried that. We were indoors."),
-      (:captain, "First sensible thing I've heard tonight."),
       (:adair, "We always did. We had a form for it."),
     ],
   },
@@ -90,6 +108,8 @@ pub const thoughts: List<Thought> = [
     pickup: "Ah, writing. That's where the trouble starts.",
     replies: [
       (:pomfret, "Never in writing. First rule of the trade."),
+    ],
+    story_replies: [
       (:teo, "That's what Gran said. She wants to frame it."),
       (:captain, "It's in the log. The log is rather damp."),
       (:adair, "It is in writing, dear. That's the difficulty."),
@@ -113,6 +133,8 @@ pub const thoughts: List<Thought> = [
     replies: [
       (:pomfret, "That is the motto of this railway."),
       (:teo, "Not in an orchestra, it isn't."),
+    ],
+    story_replies: [
       (:captain, "We had that painted on the funnel."),
       (:adair, "Bless you. I tell myself so every night."),
     ],
@@ -124,9 +146,11 @@ pub const thoughts: List<Thought> = [
     replies: [
       (:pomfret, "I have often thought that about myself."),
       (:teo, "Oh, I don't know anything, honestly."),
-      (:captain, "The quiet ones were being sick."),
       (:adair, "They get the most interesting parcels."),
       (:quiet, "We don't know. We only listen."),
+    ],
+    story_replies: [
+      (:captain, "The quiet ones were being sick."),
     ],
   },
   Thought {
@@ -136,6 +160,8 @@ pub const thoughts: List<Thought> = [
     replies: [
       (:pomfret, "I once spent a night in a wardrobe that way."),
       (:teo, "I can do it in daylight, with a map."),
+    ],
+    story_replies: [
       (:captain, "I was not lost. Everything else was."),
       (:adair, "That's why we paint the boxes red."),
     ],
@@ -147,6 +173,8 @@ pub const thoughts: List<Thought> = [
     replies: [
       (:pomfret, "I prefer to call it stock."),
       (:teo, "You've seen my room, then."),
+    ],
+    story_replies: [
       (:captain, "I'd have thrown the purser, gladly."),
       (:adair, "It isn't mine to throw, you see."),
     ],
@@ -168,10 +196,12 @@ pub const thoughts: List<Thought> = [
     reminds: :pomfret,
     pickup: "Some of us have been meaning to.",
     replies: [
+      (:adair, "I do. I've string for every occasion."),
+    ],
+    story_replies: [
       (:pomfret, "It's a question of finding the nerve."),
       (:teo, "I'm not sure I want it mended."),
       (:captain, "They didn't then, either."),
-      (:adair, "I do. I've string for every occasion."),
     ],
   },
   Thought {
@@ -180,10 +210,12 @@ pub const thoughts: List<Thought> = [
     from_leg: 3,
     replies: [
       (:pomfret, "I do, and I am coming to it."),
-      (:teo, "Sorry, yes, there is a bit more."),
-      (:captain, "Somebody does, if you'll let her."),
       (:adair, "Patience, dear. It's in the post."),
       (:quiet, "Yes. I suppose somebody must."),
+    ],
+    story_replies: [
+      (:teo, "Sorry, yes, there is a bit more."),
+      (:captain, "Somebody does, if you'll let her."),
     ],
   },
 ]
