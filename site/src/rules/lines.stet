@@ -67,13 +67,14 @@ pub fn reply(record: Transcript, person: Person) -> Line? {
   if not record.has_heard(person, at) { return none }
 
   // Someone who has only just boarded can reply to you, but not about the phrase before.
-  var refers_to: List<Int> = [at], gist: Text? = none
+  var refers_to: List<Int> = [at], gist: Text? = none, is_in_story = false
   if record.said[at].line.refers_to is [before] and record.has_heard(person, before) {
     refers_to.push(before)
     gist = record.said[before].line.phrase.gist
+    is_in_story = record.said[before].advances(person)
   }
 
   :remark(number, reading) = record.said[at].line.part else return none
-  phrase = try retorts.reply(number, reading, person, gist)
+  phrase = try retorts.reply(number, reading, person, gist, is_in_story)
   Line { speaker: person, part: :reply, phrase, refers_to }
 }

@@ -38,12 +38,13 @@ pub spec fn is_made_from_what_it_lists(past: [Utterance], line: Line) -> Bool {
   :remark(number, reading) = mine.line.part else return false
   if not (0 <= number < thoughts.size) { return false }
   if line.refers_to.size == 1 {
-    return retorts.reply(number, reading, line.speaker, none) == line.phrase
+    return retorts.reply(number, reading, line.speaker, none, false) == line.phrase
   }
 
   before = past.get(line.refers_to[1]) else return false
+  (gist, is_in_story) = (before.line.phrase.gist, before.advances(line.speaker))
   mine.line.refers_to == line.refers_to[1..]
-    and retorts.reply(number, reading, line.speaker, before.line.phrase.gist) == line.phrase
+    and retorts.reply(number, reading, line.speaker, gist, is_in_story) == line.phrase
 }
 
 // Unless the phrase that you answered was part of the speaker's own story, their reply is the one

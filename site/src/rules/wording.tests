@@ -93,13 +93,14 @@ test "an aside takes other people's words only from the phrases that it needs" {
 }
 
 test "no thought, and no wording of any reply, has someone's gist written into it" {
+  is_in_story = each(false, true)
   for number, thought in thoughts {
     expect gists_in(thought.text) == []
     for whom in passengers {
       for reading in [Reading.answer(whom), :interruption(whom), :change_of_subject(whom)] {
         for person in passengers {
           for gist in [none, some(Text("a marker"))] {
-            reply = retorts.reply(number, reading, person, gist) else continue
+            reply = retorts.reply(number, reading, person, gist, is_in_story) else continue
             expect gists_in(reply.text) == []
           }
         }

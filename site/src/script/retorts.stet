@@ -5,18 +5,33 @@ import ../rules/utterance { Reading }
 import ./thoughts { thoughts }
 
 // The person's reply to the thought with this number, if it calls for one from them. The gist is
-// all that this can know of what anyone else has said.
-pub fn reply(number: Int, reading: Reading, person: Person, gist: Text?) -> Phrase? {
+// all that this can know of what anyone else has said. `is_in_story` is whether your remark
+// followed a phrase of the person's own story.
+pub fn reply(
+  number: Int,
+  reading: Reading,
+  person: Person,
+  gist: Text?,
+  is_in_story: Bool,
+) -> Phrase? {
   require 0 <= number < thoughts.size
   claim never panics
 
-  Phrase(try reply_text(number, reading, person, gist))
+  Phrase(try reply_text(number, reading, person, gist, is_in_story))
 }
 
-fn reply_text(number: Int, reading: Reading, person: Person, gist: Text?) -> Text? {
+fn reply_text(
+  number: Int,
+  reading: Reading,
+  person: Person,
+  gist: Text?,
+  is_in_story: Bool,
+) -> Text? {
   match reading {
-    :answer(asker) if person == asker =>
-      thoughts[number].story_reply_by(person) else thoughts[number].reply_by(person)
+    :answer(asker) if person == asker => {
+      if is_in_story and thoughts[number].story_reply_by(person) is some(text) { return text }
+      thoughts[number].reply_by(person)
+    }
     :change_of_subject(reminded) if person == reminded => {
       pickup = try thoughts[number].pickup
       if gist is some(words) { "{dismissal(person, words)} {pickup}" } else { pickup }

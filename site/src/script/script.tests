@@ -33,6 +33,7 @@ test "every thought has a reply from each talker, and from whoever it reminds" {
     for person in passengers {
       if person == :quiet and thought.reminds != :quiet { continue }
       expect thought.reply_by(person)?.ends_with(".") == true
+      expect thought.story_reply_by(person)?.ends_with(".") != false
     }
 
     expect (thought.pickup is none) == (thought.reminds == :quiet)

@@ -32,7 +32,9 @@ pub const thoughts: List<Thought> = [
     pickup: "I did, this morning.",
     replies: [
       (:pomfret, "Some of us make a career of it."),
+      (:teo, "I usually do the second time as well."),
       (:captain, "At sea you don't get a second."),
+      (:adair, "And some of us get a taste for it, dear."),
     ],
     story_replies: [
       (:teo, "This was more like the four hundredth."),
@@ -45,6 +47,8 @@ pub const thoughts: List<Thought> = [
     pickup: "You don't, you know. Not always.",
     replies: [
       (:pomfret, "I used to have that on my card."),
+      (:teo, "Oh no. I got the cheapest seat."),
+      (:captain, "Then this railway owes me some change."),
       (:adair, "Not at second class, dear."),
     ],
     story_replies: [
@@ -70,6 +74,8 @@ pub const thoughts: List<Thought> = [
     replies: [
       (:pomfret, "Which is why I stay on the carpet."),
       (:teo, "That's weirdly comforting, thanks."),
+      (:captain, "They do, and mostly before breakfast."),
+      (:adair, "So I'm told, dear. I only paddle."),
     ],
     story_replies: [
       (:captain, "This was at sea. Do keep up."),
@@ -82,19 +88,21 @@ pub const thoughts: List<Thought> = [
     pickup: "A song is sort of my whole problem.",
     replies: [
       (:pomfret, "Then I shall want ten per cent."),
+      (:teo, "Oh, don't. I'll be up all night writing it."),
       (:captain, "Sing it and I'll put you off the train."),
       (:adair, "Oh, I hope it's one with a chorus."),
     ],
-    story_replies: [
-      (:teo, "There is. It's only got eight bars."),
-    ],
+    story_replies: [(:teo, "There is. It's only got eight bars.")],
   },
   Thought {
     text: "I blame the weather.",
     reminds: :captain,
     pickup: "You don't know what weather is.",
     replies: [
+      (:pomfret, "So do I. I have written to complain."),
+      (:teo, "Me too. It never answers back."),
       (:captain, "First sensible thing I've heard tonight."),
+      (:adair, "So do I, dear. It doesn't take offence."),
     ],
     story_replies: [
       (:pomfret, "So did I, in the official report."),
@@ -108,6 +116,9 @@ pub const thoughts: List<Thought> = [
     pickup: "Ah, writing. That's where the trouble starts.",
     replies: [
       (:pomfret, "Never in writing. First rule of the trade."),
+      (:teo, "I'd only lose the bit of paper."),
+      (:captain, "My word has always been enough."),
+      (:adair, "Very wise, dear. I've a pencil somewhere."),
     ],
     story_replies: [
       (:teo, "That's what Gran said. She wants to frame it."),
@@ -133,6 +144,8 @@ pub const thoughts: List<Thought> = [
     replies: [
       (:pomfret, "That is the motto of this railway."),
       (:teo, "Not in an orchestra, it isn't."),
+      (:captain, "Try telling that to the tide."),
+      (:adair, "That's what I put in my Christmas cards."),
     ],
     story_replies: [
       (:captain, "We had that painted on the funnel."),
@@ -146,12 +159,11 @@ pub const thoughts: List<Thought> = [
     replies: [
       (:pomfret, "I have often thought that about myself."),
       (:teo, "Oh, I don't know anything, honestly."),
+      (:captain, "Then this compartment knows very little."),
       (:adair, "They get the most interesting parcels."),
       (:quiet, "We don't know. We only listen."),
     ],
-    story_replies: [
-      (:captain, "The quiet ones were being sick."),
-    ],
+    story_replies: [(:captain, "The quiet ones were being sick.")],
   },
   Thought {
     text: "It's easy to get lost in the dark.",
@@ -160,6 +172,8 @@ pub const thoughts: List<Thought> = [
     replies: [
       (:pomfret, "I once spent a night in a wardrobe that way."),
       (:teo, "I can do it in daylight, with a map."),
+      (:captain, "Only if you've no business being out in it."),
+      (:adair, "That's why I carry a little torch."),
     ],
     story_replies: [
       (:captain, "I was not lost. Everything else was."),
@@ -173,6 +187,8 @@ pub const thoughts: List<Thought> = [
     replies: [
       (:pomfret, "I prefer to call it stock."),
       (:teo, "You've seen my room, then."),
+      (:captain, "One good gale would cure them."),
+      (:adair, "Well, you never know when it'll come in handy."),
     ],
     story_replies: [
       (:captain, "I'd have thrown the purser, gladly."),
@@ -196,6 +212,9 @@ pub const thoughts: List<Thought> = [
     reminds: :pomfret,
     pickup: "Some of us have been meaning to.",
     replies: [
+      (:pomfret, "I know a man who does. He's had my watch since Easter."),
+      (:teo, "I do, but it's mostly sticky tape."),
+      (:captain, "Half of them couldn't splice a bootlace."),
       (:adair, "I do. I've string for every occasion."),
     ],
     story_replies: [
@@ -210,6 +229,8 @@ pub const thoughts: List<Thought> = [
     from_leg: 3,
     replies: [
       (:pomfret, "I do, and I am coming to it."),
+      (:teo, "Don't look at me, I only ever know the start."),
+      (:captain, "Then somebody had better speak up."),
       (:adair, "Patience, dear. It's in the post."),
       (:quiet, "Yes. I suppose somebody must."),
     ],
