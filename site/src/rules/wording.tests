@@ -11,7 +11,7 @@ const everyday: List<Text> = [
   "playing", "said", "somebody", "sorry", "that", "then", "think", "this", "it's", "warm", "your",
 ]
 
-fn script_of(person: Person) -> List<Phrase> {
+pub fn script_of(person: Person) -> List<Phrase> {
   story(person).list()
     + small_talk(person).list()
     + asides.filter(aside => aside.speaker == person).map(aside => aside.phrase)
@@ -23,7 +23,7 @@ fn gists_in(text: Str) -> List<Text> {
   gists.filter(gist => text.lower_ascii().contains(gist.lower_ascii()))
 }
 
-fn words_in(text: Str) -> List<Text> {
+pub fn words_in(text: Str) -> List<Text> {
   text.lower_ascii()
     .words()
     .list()

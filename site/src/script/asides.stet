@@ -3,24 +3,48 @@
 import ../rules/cast { Person }
 import ../rules/phrase { Phrase }
 
-// A connection is what the aside shows to be true, for the end of the journey.
-pub data Aside { speaker: Person, phrase: Phrase, needs: List<Text>, connection: Text? }
+// `to` is whom it's said to, unless that's the company at large. A connection is what the aside
+// shows to be true, for the end of the journey.
+pub data Aside {
+  speaker: Person,
+  to: Person?,
+  phrase: Phrase,
+  needs: List<Text>,
+  connection: Text?,
+}
 
-fn aside(speaker: Person, text: Str, needs: List<Text>, connection: Text? = none) -> Aside {
-  Aside { speaker, phrase: Phrase(text), needs, connection }
+fn aside(
+  speaker: Person,
+  text: Str,
+  needs: List<Text>,
+  to: Person? = none,
+  connection: Text? = none,
+) -> Aside {
+  Aside { speaker, to, phrase: Phrase(text), needs, connection }
+}
+
+// Nobody speaks to someone who has got off. An aside may be put off, or cut off and resumed, for as
+// long as its speaker is aboard, so whoever it's said to has to stay that long.
+claim every it in asides {
+  if it.to is some(hearer) { it.speaker.leaves <= hearer.leaves }
 }
 
 pub const asides: List<Aside> = [
   aside(:captain, "Evening. Shift [those feet], somebody.", []),
   aside(:adair, "Is [this seat] free? Oh, lovely, it's warm.", []),
   aside(:captain, "An upright, in [a lighthouse]? No. Couldn't be.", ["a green upright"]),
-  aside(:pomfret, "Flat on [the fifth note], eh? I'd blame the instrument.", [
-    "stopped me at the fifth note",
-    "playing it flat",
-  ]),
-  aside(:adair, "You could have posted [that suitcase], you know.", [
-    "the brown suitcase", "give it back",
-  ]),
+  aside(
+    :pomfret,
+    "Flat on [the fifth note], eh? I'd blame the instrument.",
+    ["stopped me at the fifth note", "playing it flat"],
+    to: :teo,
+  ),
+  aside(
+    :adair,
+    "You could have posted [that suitcase], you know.",
+    ["the brown suitcase", "give it back"],
+    to: :pomfret,
+  ),
   aside(
     :pomfret,
     "One sour note, the captain said. How warm it is.",
@@ -31,9 +55,10 @@ pub const asides: List<Aside> = [
     :teo,
     "Forty-two. Captain, I think that's my mum.",
     ["I landed forty-two", "the night my mum was born"],
+    to: :captain,
     connection: "Teo found out who brought his mother ashore.",
   ),
-  aside(:captain, "Then your family owes me [one fare].", ["I think that's my mum"]),
+  aside(:captain, "Then your family owes me [one fare].", ["I think that's my mum"], to: :teo),
   aside(
     :captain,
     "To Whoever Was Playing. I licked [that stamp] myself.",
@@ -44,24 +69,29 @@ pub const asides: List<Aside> = [
     :captain,
     "I heard, madam. I steered by you.",
     ["supposed that nobody heard", "out of the dark came a piano"],
+    to: :quiet,
     connection: "The captain met the person she had steered by.",
   ),
   aside(
     :adair,
     "Then I have [a letter] for you, dear. Sorry it's late.",
     ["supposed that nobody heard", "played until morning", "addressed To Whoever Was Playing"],
+    to: :quiet,
     connection: "The letter was delivered, forty years late.",
   ),
   aside(
     :pomfret,
     "Madam, [the suitcase] is yours. That piano was faulty.",
     ["supposed that nobody heard", "grew up in the lighthouse", "the brown suitcase"],
+    to: :quiet,
     connection: "The keeper's daughter got her father's money back.",
   ),
-  aside(:quiet, "Oh, no. It had [a lovely tone].", [
-    "That piano was faulty",
-    "wrote that it had a lovely tone",
-  ]),
+  aside(
+    :quiet,
+    "Oh, no. It had [a lovely tone].",
+    ["That piano was faulty", "wrote that it had a lovely tone"],
+    to: :pomfret,
+  ),
   aside(
     :quiet,
     "And [that boy] is still playing my wrong note.",

@@ -1,5 +1,7 @@
+import ../rules/cast { passengers }
 import ../rules/journey { replay }
 import ../rules/nights { end_of_night }
+import ../rules/wording { script_of, words_in }
 
 // What's said about Teo's fifth note once he has got off, and when.
 fn after_coldharbor(presses: [Int]) -> List<(Int, Text)> {
@@ -19,4 +21,33 @@ test "nor does he when he resumes that line" {
   ])
   expect said.any(((_, text)) => text.starts_with("As I was saying…"))
   expect not said.any(((_, text)) => text.contains("eh?"))
+}
+
+// The claim goes by `to`. These two read the words, so that `to` can't be left off.
+fn speaks_to_someone(aside: Aside) -> Bool {
+  words_in(aside.phrase.text)
+    .any(word => word is "you" | "your" | "yours" | "eh" | "dear" | "madam")
+}
+
+test "an aside that's said to someone is marked with whom" {
+  for aside in asides.filter(speaks_to_someone) {
+    expect (aside.phrase.text, aside.to is not none) == (aside.phrase.text, true)
+  }
+}
+
+test "an aside that takes up the words of someone who gets off first is about them" {
+  var about_them = List<(Text, Bool)>()
+  for aside in asides {
+    for person in passengers.filter(it => it.leaves < aside.speaker.leaves) {
+      if not script_of(person).any(it => aside.needs.any(words => it.text.contains(words))) {
+        continue
+      }
+
+      names_them = words_in(aside.phrase.text).any(word => word is "he's" | "boy" | "boy's")
+      about_them.push((aside.phrase.text, names_them and not speaks_to_someone(aside)))
+    }
+  }
+
+  expect about_them.size == 3
+  expect about_them.filter(it => not it.1) == []
 }
