@@ -33,12 +33,10 @@ pub const asides: List<Aside> = [
   aside(:captain, "Evening. Shift [those feet], somebody.", []),
   aside(:adair, "Is [this seat] free? Oh, lovely, it's warm.", []),
   aside(:captain, "An upright, in [a lighthouse]? No. Couldn't be.", ["a green upright"]),
-  aside(
-    :pomfret,
-    "Flat on [the fifth note], eh? I'd blame the instrument.",
-    ["stopped me at the fifth note", "playing it flat"],
-    to: :teo,
-  ),
+  aside(:pomfret, "If he's flat on [the fifth note], I'd blame the instrument.", [
+    "stopped me at the fifth note",
+    "playing it flat",
+  ]),
   aside(
     :adair,
     "You could have posted [that suitcase], you know.",
@@ -58,7 +56,7 @@ pub const asides: List<Aside> = [
     to: :captain,
     connection: "Teo found out who brought his mother ashore.",
   ),
-  aside(:captain, "Then your family owes me [one fare].", ["I think that's my mum"], to: :teo),
+  aside(:captain, "That boy's family owes me [one fare].", ["I think that's my mum"]),
   aside(
     :captain,
     "To Whoever Was Playing. I licked [that stamp] myself.",

@@ -3,6 +3,8 @@ import ../rules/journey { replay }
 import ../rules/nights { end_of_night }
 import ../rules/wording { script_of, words_in }
 
+const about_teo = "If he's flat on the fifth note, I'd blame the instrument."
+
 // What's said about Teo's fifth note once he has got off, and when.
 fn after_coldharbor(presses: [Int]) -> List<(Int, Text)> {
   replay(presses, end_of_night).record.said
@@ -11,16 +13,14 @@ fn after_coldharbor(presses: [Int]) -> List<(Int, Text)> {
 }
 
 test "Mr. Pomfret doesn't speak to Teo's empty seat" {
-  said = after_coldharbor([21_600, 193_700])
-  expect not said.any(((_, text)) => text.contains("eh?"))
+  expect after_coldharbor([21_600, 193_700]) == [(245_395, about_teo)]
 }
 
 test "nor does he when he resumes that line" {
   said = after_coldharbor([
     19_653, 35_355, 84_331, 103_591, 123_855, 154_128, 171_903, 191_704, 237_622, 249_674,
   ])
-  expect said.any(((_, text)) => text.starts_with("As I was saying…"))
-  expect not said.any(((_, text)) => text.contains("eh?"))
+  expect said == [(247_997, about_teo), (253_294, "As I was saying… {about_teo}")]
 }
 
 // The claim goes by `to`. These two read the words, so that `to` can't be left off.
