@@ -3,6 +3,7 @@ import ../game
 import ../rules/caption { as_heard, words_spoken }
 import ../rules/cast { passengers }
 import ../rules/melody { Melody }
+import ../rules/read_out { read_out }
 import ../rules/train { Train }
 import ../rules/utterance { Utterance }
 import ../settings
@@ -47,10 +48,7 @@ pub view Captions() {
         <Caption said={said} key={said.start}/>
       }
     </p>
-    // A screen reader gets each phrase whole as it begins, since it couldn't keep up word by word.
-    <p class="sr-only" role="log">
-      if game.speaking is some(said) { "{said.speaker().title}: {said.text()}" }
-    </p>
+    <p class="sr-only" role="log">{read_out(game.journey)}</p>
   </section>
 }
 
