@@ -7,7 +7,7 @@ import ./game
 import ./settings
 import ./sound/loudspeaker { Loudspeaker, WebAudio }
 import ./soundtrack
-import ./views/captions { Captions }
+import ./views/captions { Captions, ScreenReaderLog }
 import ./views/compartment { Compartment }
 import ./views/ending { Ending }
 import ./views/name_tags { NameTags }
@@ -24,6 +24,7 @@ view Page() {
   <div class="page dark" on.keydown={commands.press(event)}>
     <TopBar/>
     <main>
+      <ScreenReaderLog/>
       <Compartment/>
       match game.phase {
         :boarding => <Welcome/>

@@ -1,5 +1,8 @@
-// The words of an utterance that have been spoken so far. No word after a cut ever shows.
+// The words of an utterance that have been spoken so far, or a station's announcement. No word after
+// a cut ever shows.
+import ./cast { passengers }
 import ./melody { Melody }
+import ./train { Train }
 import ./utterance { Utterance }
 
 // `drop` is how many semitones the pitch has fallen by, at that word.
@@ -44,4 +47,16 @@ fn break_off(edit words: List<Word>) {
 pub fn as_heard(said: Utterance) -> Text {
   if not said.is_cut { return said.text() }
   words_spoken(said, Melody(said), said.end).map(word => word.text).join(" ")
+}
+
+pub fn announcement(train: Train) -> Text {
+  station = train.station()
+  if station == :skerry { return "Skerry. All change." }
+  var text = "{station.title}, {station.time}."
+  for person in passengers {
+    if train.leg > 0 and person.boards == train.leg { text.add(" {person.title} gets on.") }
+    if person.leaves == train.leg { text.add(" {person.title} gets off.") }
+  }
+
+  text
 }

@@ -1,4 +1,3 @@
-import ./caption { as_heard }
 import ./journey { replay }
 import ./nights { drawn_night }
 

@@ -1,4 +1,4 @@
-.captions { position: relative; font-family: var(--serif); padding: 10px 4px 0 }
+.captions { font-family: var(--serif); padding: 10px 4px 0 }
 
 .before, .current {
   display: grid;

@@ -1,24 +1,10 @@
 // What's being said, with the phrase before it for those who read more slowly.
 import ../game
-import ../rules/caption { as_heard, words_spoken }
-import ../rules/cast { passengers }
+import ../rules/caption { announcement, as_heard, words_spoken }
 import ../rules/melody { Melody }
 import ../rules/read_out { read_out }
-import ../rules/train { Train }
 import ../rules/utterance { Utterance }
 import ../settings
-
-fn announcement(train: Train) -> Text {
-  station = train.station()
-  if station == :skerry { return "Skerry. All change." }
-  var text = "{station.title}, {station.time}."
-  for person in passengers {
-    if train.leg > 0 and person.boards == train.leg { text.add(" {person.title} gets on.") }
-    if person.leaves == train.leg { text.add(" {person.title} gets off.") }
-  }
-
-  text
-}
 
 pub view Captions() {
   live count = game.journey.record.said.size
@@ -48,8 +34,14 @@ pub view Captions() {
         <Caption said={said} key={said.start}/>
       }
     </p>
-    <p class="sr-only" role="log">{read_out(game.journey)}</p>
   </section>
+}
+
+// It's on the page before you board, since a screen reader skips what a log has when it appears.
+pub view ScreenReaderLog() {
+  live text = if game.phase is :riding | :paused { read_out(game.journey) } else { "" }
+
+  <p class="sr-only" role="log">{@text}</p>
 }
 
 view Caption(said: Utterance) {

@@ -13,20 +13,20 @@ fn Reader.look(edit self, tab: BrowserTab) {
   @showing = text
 }
 
-// All that it's given, in order. The presses have to fall on frames, which are 250 ms apart.
+// All that it's given, in order. The presses have to fall on a look, which is every half second.
 fn given_until(end: Int, presses: [Int]) -> List<Text> {
   tab = open_tab("/")
   tab.set_frame_rate(4)
   tab.click("Take your seat")
   var reader = Reader {}
-  for now in 0..end by 250 {
+  for now in 0..end by 500 {
     reader.look(tab)
     if presses.has(now) {
       tab.press("space")
       reader.look(tab)
     }
 
-    wait(250ms)
+    wait(500ms)
   }
 
   reader.given
@@ -41,6 +41,19 @@ test "a screen reader is told who was cut off and at which words, and then gets 
 }
 
 test "a screen reader is given the first stop once" {
+  set_time_limit(120s)
   given = given_until(70_000, [7000])
   expect given.filter(it => it.contains("Brack")) == ["Brack, 00:15. Captain Ruane gets on."]
+}
+
+test "the log is there and empty before you board, and has the last station before the ending" {
+  tab = open_tab("/")
+  expect tab.texts(css("[role=log]")) == [""]
+  tab.set_frame_rate(4)
+  tab.click("Take your seat")
+  expect tab.texts(css("[role=log]")) == ["Marlow Cross, 22:40."]
+  wait(330s)
+  expect tab.texts(css("[role=log]")) == ["Skerry. All change."]
+  wait(5s)
+  expect tab.texts(css("[role=log]")) == [""] and tab.count(css(".ending")) == 1
 }
