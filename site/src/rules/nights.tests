@@ -17,6 +17,9 @@ pub const late_thought_night: List<Int> = [122_159, 154_751, 194_309]
 // Mr. Pomfret is cut off until the captain has boarded, so that she hears of the green upright.
 pub const late_upright_night: List<Int> = [8200, 32_800, 52_500]
 
+// You turn the subject to the quiet passenger, and Mr. Pomfret gets in ahead of her at 248.32.
+pub const thwarted_night: List<Int> = [7000, 245_700]
+
 // The gap between one press and the next.
 pub type Gap = Int where 0 <= it <= 30
 

@@ -10,6 +10,7 @@
 
 .verdict { display: grid; margin: 0; max-width: none; color: var(--dim) }
 .verdict span { font-family: var(--serif) }
+.verdict .advice { color: var(--cream) }
 
 .thought {
   position: relative;

@@ -4,6 +4,7 @@ import ../rules/caption { as_heard }
 import ../rules/cast { Person }
 import ../rules/lines { has_story_left }
 import ../rules/mind { Held, Spent }
+import ../rules/thwarted { was_thwarted }
 import ../rules/utterance { Reading }
 import ../script/thoughts { thoughts }
 
@@ -53,11 +54,18 @@ view Prospect(person: Person) {
 // How a thought was taken, and after which words.
 pub view Verdict(spent: Spent) {
   live remark = game.journey.remark_of(spent.id)
+  live needs_advice = was_thwarted(game.journey, spent.id)
 
   <p class="verdict">
     if @remark is some((reading, heard)) {
       <strong class={tone(reading)}>"{describe(reading)} "</strong>
       <span>"It followed “{as_heard(heard)}”"</span>
+      if @needs_advice {
+        <span class="advice">
+          " She drew breath, but Mr. Pomfret got in first. "
+          "Try when he's cut off, or has finished his story."
+        </span>
+      }
     } else {
       <strong>
         if spent.ending == :stale { "It went stale. " } else { "The train got in first. " }

@@ -1,5 +1,5 @@
 import test_tabs { BrowserTab, becomes_true, css, open_blank_tab, wait }
-import ../driver { Silent, take_seat, verdict }
+import ../driver { Silent, caption, take_seat, verdict }
 import ../rules/journey { replay }
 import ../rules/utterance { Part, Utterance }
 import ../sound/loudspeaker { Loudspeaker }
@@ -91,4 +91,46 @@ test "a click with no press before it speaks too, as a screen reader's may be" {
   wait(7s)
   tab.fire_event("Speak", "click")
   expect verdict(tab).starts_with("An interruption")
+}
+
+const advice =
+  "She drew breath, but Mr. Pomfret got in first. Try when he's cut off, or has finished his story."
+
+test "you're told that Mr. Pomfret got in ahead of her, from his first word and in the review" {
+  tab = take_seat()
+  tab.set_frame_rate(5)
+  wait(7s)
+  tab.press("space")
+  wait(238_700ms)
+  tab.press("space")
+  wait(2300ms)
+  taken = "A change of subject, toward the quiet one. It followed “a man should know where his blanket ends.”"
+  expect verdict(tab) == taken
+  wait(600ms)
+  expect caption(tab).starts_with("My") and verdict(tab) == "{taken} {advice}"
+  expect tab.has_text(css("[role=status]"), advice)
+
+  // The next thought comes as he finishes a phrase, at 252.7.
+  wait(4s)
+  expect verdict(tab) == "{taken} {advice}"
+  wait(400ms)
+  expect not tab.screen().contains("drew breath")
+
+  wait(100s)
+  tab.click("Your timing")
+  expect tab.texts(css(".moments li:has(.advice) q")) == ["It's the quiet ones who know."]
+  expect tab.texts(css(".moments .advice")) == [advice]
+}
+
+test "you aren't if he holds back" {
+  tab = take_seat()
+  tab.set_frame_rate(5)
+  wait(261_600ms)
+  tab.press("space")
+  wait(5400ms)
+  expect verdict(tab).starts_with("A change of subject, toward the quiet one.")
+  expect tab.texts(css(".current .who")) == ["The quiet one"] and not verdict(tab).contains(advice)
+  wait(100s)
+  tab.click("Your timing")
+  expect tab.count(css(".moments li")) > 0 and not tab.screen().contains("drew breath")
 }
