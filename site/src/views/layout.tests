@@ -1,6 +1,6 @@
 // Whether all that you need during the ride is on the screen at once.
 import test_tabs { BoundingBox, BrowserTab, css, open_tab, wait }
-import ../driver { Silent, verdict }
+import ../driver { Silent, caption, verdict }
 import ../sound/loudspeaker { Loudspeaker }
 
 with test_tabs, Loudspeaker = Silent {}
@@ -35,6 +35,14 @@ fn misfits(tab: BrowserTab, width: Int, height: Int) -> List<Text> {
     if not tab.bounding_boxes(css(text)).all(box => is_inside(box, outer)) { found.push(text) }
   }
 
+  // Everyone's eyes and lips are in the picture, and not behind a tag.
+  picture = tab.bounding_box(css(".compartment"))
+  tags = tab.bounding_boxes(css(".tag"))
+  faces = tab.bounding_boxes(css(".figure:not(.absent) :is(.eyes, .lips)"))
+  if not faces.all(face => is_inside(face, picture) and not tags.any(tag => tag.overlaps(face))) {
+    found.push("faces")
+  }
+
   if tab.overflows_horizontally(css("html, .tag, .tag > *, .words, .speak")) {
     found.push("too wide")
   }
@@ -62,4 +70,55 @@ test "at 667 by 375 it all shows, with a thought and with the advice about Mr. P
   wait(2900ms)
   expect verdict(tab).contains("She drew breath")
   expect misfits(tab, 667, 375) == []
+}
+
+// Phones on their sides, on both sides of where the layout changes, then upright ones and a laptop.
+const screens: List<(Int, Int)> = [
+  (568, 320), (640, 360), (667, 375), (700, 375), (701, 375), (740, 360), (844, 390), (932, 430),
+  (360, 640), (390, 664), (1280, 640),
+]
+
+fn misfits_on_any_screen(tab: BrowserTab) -> List<Text> {
+  screens.flat_map(
+    ((width, height)) => misfits(tab, width, height).map(it => "{width}x{height} {it}")
+  )
+}
+
+fn ride_until(end: Int, presses: [Int]) -> BrowserTab {
+  tab = board()
+  var now = 0
+  for press in presses {
+    wait(Duration.from_ms(press - now))
+    tab.press("space")
+    now = press
+  }
+
+  wait(Duration.from_ms(end - now))
+  tab
+}
+
+test "the first thought fits every screen, with its hint" {
+  set_time_limit(120s)
+  expect misfits_on_any_screen(ride_until(7000, [])) == []
+}
+
+// This phrase and the next test's verdict were the longest in 1,500 drawn nights.
+test "so does the longest phrase, as it's said and as the one before" {
+  set_time_limit(120s)
+  tab = ride_until(156_800, [17_232, 32_736, 52_652, 74_515, 92_904, 113_601, 127_316, 150_733])
+  expect caption(tab)
+    == "We'll come back to the fifth note. Ah, writing. That's where the trouble starts."
+  expect misfits_on_any_screen(tab) == []
+  wait(2s)
+  expect tab.has_text(css(".before"), "the trouble starts.")
+  expect misfits_on_any_screen(tab) == []
+}
+
+test "so does the longest verdict" {
+  set_time_limit(120s)
+  tab = ride_until(273_000, [
+    11_443, 34_436, 56_805, 79_262, 106_993, 130_146, 152_693, 180_540, 261_513, 269_141,
+  ])
+  expect verdict(tab).contains("Somebody's been talking about me.” She drew breath")
+  expect misfits_on_any_screen(tab) == []
 }
