@@ -58,3 +58,18 @@ dialog { background: var(--night); border-color: var(--line) }
   .page { justify-content: start; padding-inline: 10px }
   .top { flex-wrap: wrap; gap: 0 8px; justify-content: space-between; padding: 6px 0 4px }
 }
+
+/* On a phone the ride never scrolls. If the words need more room, the picture gives it up. */
+@media (max-width: 700px), (max-height: 520px) {
+  .riding { height: 100dvh; padding-bottom: 6px }
+  .riding main { display: flex; flex-direction: column; min-height: 0 }
+  .riding main > * { flex-shrink: 0 }
+  .riding main > .compartment { flex-shrink: 1; min-height: 90px }
+}
+
+/* A small phone on its side has an upright one's sizes, in the rows of a wide screen. */
+@media (max-width: 700px) and (max-height: 520px) and (orientation: landscape) {
+  .top { flex-wrap: nowrap; min-height: 42px; padding: 0 }
+  .top h1 { font-size: 1rem }
+  .riding main > .compartment { max-height: calc(100dvh - 220px) }
+}

@@ -9,7 +9,7 @@
   max-width: none;
 }
 
-.before { height: 1.6rem; font-size: 1.05rem; color: var(--dim) }
+.before { min-height: 1.6rem; font-size: 1.05rem; color: var(--dim) }
 .before .who { opacity: 0.75 }
 .current { min-height: 2.9rem; font-size: clamp(1.3rem, min(2.3vw, 3.6vh), 1.8rem); line-height: 1.3 }
 
@@ -37,4 +37,13 @@
   .before .who { margin-right: 8px }
   .current { min-height: 5.6rem; padding-top: 4px }
   .who { text-align: left }
+}
+
+@media (max-width: 700px) and (max-height: 520px) and (orientation: landscape) {
+  .captions { padding-top: 4px }
+  .before, .current { display: grid; grid-template-columns: 6.2rem 1fr; gap: 0 8px }
+  .before { height: auto; min-height: 1.3em; font-size: 0.88rem }
+  .before .who { margin-right: 0 }
+  .current { min-height: 2.2rem; padding-top: 2px; font-size: 1.15rem }
+  .who { font-size: 0.62rem; text-align: right }
 }

@@ -43,7 +43,7 @@ fn misfits(tab: BrowserTab, width: Int, height: Int) -> List<Text> {
     found.push("faces")
   }
 
-  if tab.overflows_horizontally(css("html, .tag, .tag > *, .words, .speak")) {
+  if tab.overflows_horizontally(css("html, .tag, .tag > *, .who, .words, .speak")) {
     found.push("too wide")
   }
 

@@ -41,3 +41,10 @@
   .tag b { font-size: 0.88rem }
   .tag small { font-size: 0.66rem }
 }
+
+@media (max-width: 700px) and (max-height: 520px) and (orientation: landscape) {
+  .tags { grid-template-columns: repeat(6, 1fr); gap: 3px; margin: -40px 3px 0 }
+  .tag { padding-inline: 2px }
+  .tag b { font-size: min(0.88rem, 2.1vw) }
+  .tag small { font-size: min(0.66rem, 1.6vw) }
+}

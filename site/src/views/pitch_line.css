@@ -14,3 +14,5 @@ path, polyline { fill: none; stroke-linecap: round; stroke-linejoin: round; vect
 .fall { stroke: var(--brass); stroke-width: 5 }
 .cut { stroke: #ff9583; stroke-width: 3 }
 .tip { stroke: var(--cream); stroke-width: 10 }
+
+@media (max-width: 700px) and (max-height: 520px) and (orientation: landscape) { .pitch-line { height: 28px } }

@@ -37,3 +37,7 @@ time { opacity: 0.75 }
   .route { order: 1; flex-basis: 100%; margin: 0 36px }
   li span { font-size: 0.62rem }
 }
+
+@media (max-width: 700px) and (max-height: 520px) and (orientation: landscape) {
+  .route { order: 0; flex-basis: 0; margin: 0 16px 0 36px }
+}

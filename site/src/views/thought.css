@@ -8,6 +8,9 @@
   align-content: center;
 }
 
+/* The advice makes a third line, which has to fit where two did. */
+.mind > .verdict:has(.advice) { padding-block: 3px; font-size: 0.92rem; line-height: 1.2 }
+
 .verdict { display: grid; margin: 0; max-width: none; color: var(--dim) }
 .verdict span { font-family: var(--serif) }
 .verdict .advice { color: var(--cream) }
@@ -55,6 +58,12 @@
   .thought-bar { gap: 8px; margin-top: auto }
   .mind { min-height: 116px }
   .thought, .mind > .verdict { padding-inline: 12px }
+  .mind > .verdict:has(.advice) { font-size: 0.84rem }
   .thought q { font-size: 1.15rem }
   .speak { width: 6rem }
+}
+
+@media (max-width: 700px) and (max-height: 520px) and (orientation: landscape) {
+  .mind { min-height: 74px }
+  .mind > .verdict { padding-block: 3px; font-size: 0.92rem; line-height: 1.2 }
 }
