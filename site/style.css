@@ -71,5 +71,5 @@ dialog { background: var(--night); border-color: var(--line) }
 @media (max-width: 700px) and (max-height: 520px) and (orientation: landscape) {
   .top { flex-wrap: nowrap; min-height: 42px; padding: 0 }
   .top h1 { font-size: 1rem }
-  .riding main > .compartment { max-height: calc(100dvh - 220px) }
+  .riding main > .compartment { max-height: none }
 }

@@ -21,7 +21,11 @@ const config = site.Config { base: "./" }
 with Loudspeaker = WebAudio {}
 
 view Page() {
-  <div class="page dark" class.riding={game.phase is :riding | :paused} on.keydown={commands.press(event)}>
+  <div
+    class="page dark"
+    class.riding={game.phase is :riding | :paused}
+    on.keydown={commands.press(event)}
+  >
     <TopBar/>
     <main>
       <ScreenReaderLog/>

@@ -1,5 +1,5 @@
-// The words of an utterance that have been spoken so far, or a station's announcement. No word after
-// a cut ever shows.
+// The words of an utterance that have been spoken so far, or a station's announcement. No word
+// after a cut ever shows.
 import ./cast { passengers }
 import ./melody { Melody }
 import ./train { Train }

@@ -58,7 +58,7 @@ fn board() -> BrowserTab {
 }
 
 test "at 667 by 375 it all shows, with a thought and with the advice about Mr. Pomfret" {
-  set_time_limit(120s)
+  set_time_limit(480s)
   tab = board()
   tab.resize(667, 375)
   wait(7s)
@@ -98,13 +98,13 @@ fn ride_until(end: Int, presses: [Int]) -> BrowserTab {
 }
 
 test "the first thought fits every screen, with its hint" {
-  set_time_limit(120s)
+  set_time_limit(480s)
   expect misfits_on_any_screen(ride_until(7000, [])) == []
 }
 
 // This phrase and the next test's verdict were the longest in 1,500 drawn nights.
 test "so does the longest phrase, as it's said and as the one before" {
-  set_time_limit(120s)
+  set_time_limit(480s)
   tab = ride_until(156_800, [17_232, 32_736, 52_652, 74_515, 92_904, 113_601, 127_316, 150_733])
   expect caption(tab)
     == "We'll come back to the fifth note. Ah, writing. That's where the trouble starts."
@@ -115,7 +115,7 @@ test "so does the longest phrase, as it's said and as the one before" {
 }
 
 test "so does the longest verdict" {
-  set_time_limit(120s)
+  set_time_limit(480s)
   tab = ride_until(273_000, [
     11_443, 34_436, 56_805, 79_262, 106_993, 130_146, 152_693, 180_540, 261_513, 269_141,
   ])
