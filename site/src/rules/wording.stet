@@ -56,7 +56,7 @@ pub spec fn leans_on_no_untold_story(past: [Utterance], line: Line) -> Bool {
   before = mine.line.refers_to.first() else return false
   answered = past.get(before) else return false
   (answered.line.speaker == line.speaker and answered.line.part is :story(_))
-    or (thoughts.get(number) is some(thought)
-      and thought.reply_by(line.speaker) is some(text)
-      and line.phrase == Phrase(text))
+    or (thoughts.get(number) is some(thought) and any reply in thought.replies {
+      reply.0 == line.speaker and line.phrase == Phrase(reply.1)
+    })
 }
