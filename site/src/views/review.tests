@@ -45,3 +45,13 @@ test "a thought that the last station overtook isn't said to have gone stale" {
   expect tab.texts(css(".moments strong"))[11..] == ["It went stale.", "The train got in first."]
   expect tab.texts(css(".moments .unsaid")).last() == "There's always someone listening."
 }
+
+test "an unsaid thought's words are in its row just once" {
+  tab = ride_to_the_end(late_thought_night)
+  tab.click("Your timing")
+  rows = tab.texts(css(".moments li"))
+  expect rows.first()
+    == "Everyone gets it wrong the first time. It went stale. You never said it. Try again"
+  expect rows.last()
+    == "There's always someone listening. The train got in first. You never said it. Try again"
+}

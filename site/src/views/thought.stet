@@ -51,8 +51,8 @@ view Prospect(person: Person) {
   if not has_story_left(game.journey.record, person) { ", whose story is told" }
 }
 
-// How a thought was taken, and after which words.
-pub view Verdict(spent: Spent) {
+// How a thought was taken, and after which words. `is_quoted` is whether its own are beside this.
+pub view Verdict(spent: Spent, is_quoted: Bool = false) {
   live remark = game.journey.remark_of(spent.id)
   live needs_advice = was_thwarted(game.journey, spent.id)
 
@@ -70,7 +70,9 @@ pub view Verdict(spent: Spent) {
       <strong>
         if spent.ending == :stale { "It went stale. " } else { "The train got in first. " }
       </strong>
-      <span>"You never said “{thoughts[spent.id].text}”"</span>
+      <span>
+        if is_quoted { "You never said it." } else { "You never said “{thoughts[spent.id].text}”" }
+      </span>
     }
   </p>
 }
