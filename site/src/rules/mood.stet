@@ -2,6 +2,7 @@
 import ./cast { Person }
 import ./journey { Journey }
 import ./lines { has_story_left }
+import ./thwarted { is_getting_in_ahead }
 import ./transcript { Transcript }
 import ./turns { is_discouraged }
 
@@ -27,7 +28,7 @@ pub fn mood(journey: Journey, person: Person) -> Mood {
   if speaker == person { return :speaking }
   if person == :you { return :listening }
   if journey.record.unfinished_line(person) is not none { return :cut_off }
-  if journey.favorite == person {
+  if journey.favorite == person and not is_getting_in_ahead(journey) {
     return if speaker is none { :drawing_breath } else { :awaited }
   }
 

@@ -14,7 +14,12 @@ pub fn was_thwarted(journey: Journey, thought: ThoughtId) -> Bool {
     return is_his_turn(next.line)
   }
 
-  journey.speaking() is some(current) and is_his_turn(current.line)
+  is_getting_in_ahead(journey)
+}
+
+// Whether he's taking a turn just now, though the company was waiting for her.
+pub fn is_getting_in_ahead(journey: Journey) -> Bool {
+  journey.favorite == :quiet and journey.speaking() is some(current) and is_his_turn(current.line)
 }
 
 fn is_his_turn(line: Line) -> Bool { line.speaker == :pomfret and line.part is not :aside(_) }

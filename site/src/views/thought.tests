@@ -109,6 +109,7 @@ test "you're told that Mr. Pomfret got in ahead of her, from his first word and 
   wait(600ms)
   expect caption(tab).starts_with("My") and verdict(tab) == "{taken} {advice}"
   expect tab.has_text(css("[role=status]"), advice)
+  expect tab.texts(css(".tag.voice-quiet")) == ["The quiet one"]
 
   // The next thought comes as he finishes a phrase, at 252.7.
   wait(4s)
