@@ -1,5 +1,6 @@
 // What the night came to.
 import ../script/asides { asides }
+import ../script/connections { Connection }
 import ../script/stories { story }
 import ./cast { Person, passengers }
 import ./transcript { Transcript }
@@ -70,10 +71,10 @@ pub fn headline(record: Transcript) -> Text {
   text
 }
 
-pub const possible_connections = asides.count(aside => aside.connection is not none)
+pub const possible_connections = Connection.all.size
 
 // What the passengers found out from each other, in the order that they did.
-pub fn connections(record: Transcript) -> List<Text> {
+pub fn connections(record: Transcript) -> List<Connection> {
   record.said.filter_map(said => {
     :aside(number) = said.line.part else return none
     if said.is_cut { none } else { asides[number].connection }

@@ -1,3 +1,4 @@
+import ../script/connections { finding }
 import ./caption { as_heard }
 import ./journey { replay }
 import ./lines
@@ -17,7 +18,9 @@ test "the best night finishes them all, and gets the letter delivered" {
   record = replay(best_night, end_of_night).record
   expect headline(record)
     == "All four talkers got to the end of a story, and the quiet passenger told hers."
-  expect connections(record).has("The letter was delivered, forty years late.")
+  expect connections(record)
+    .map(it => finding(it))
+    .has("The letter was delivered, forty years late.")
 }
 
 test "someone who was cut off in their first phrase has spoken, but has no last words" {
@@ -67,5 +70,6 @@ test "a connection that was cut off wasn't made" {
   append(edit record, realization, 1, is_cut: true)
   expect connections(record).is_empty()
   append(edit record, realization, 1)
-  expect connections(record) == ["Teo found out who brought his mother ashore."]
+  expect connections(record).map(it => finding(it))
+    == ["Teo found out who brought his mother ashore."]
 }

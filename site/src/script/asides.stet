@@ -2,15 +2,16 @@
 // by someone who has heard all the words that it needs.
 import ../rules/cast { Person }
 import ../rules/phrase { Phrase }
+import ./connections { Connection }
 
 // `to` is whom it's said to, unless that's the company at large. A connection is what the aside
-// shows to be true, for the end of the journey.
+// shows to be true, for the ending and the notebook.
 pub data Aside {
   speaker: Person,
   to: Person?,
   phrase: Phrase,
   needs: List<Text>,
-  connection: Text?,
+  connection: Connection?,
 }
 
 fn aside(
@@ -18,7 +19,7 @@ fn aside(
   text: Str,
   needs: List<Text>,
   to: Person? = none,
-  connection: Text? = none,
+  connection: Connection? = none,
 ) -> Aside {
   Aside { speaker, to, phrase: Phrase(text), needs, connection }
 }
@@ -47,42 +48,42 @@ pub const asides: List<Aside> = [
     :pomfret,
     "One sour note, the captain said. How warm it is.",
     ["with one sour note", "get knocked flat"],
-    connection: "Mr. Pomfret recognized the sour note in the fog.",
+    connection: :sour_note,
   ),
   aside(
     :teo,
     "Forty-two. Captain, I think that's my mum.",
     ["I landed forty-two", "the night my mum was born"],
     to: :captain,
-    connection: "Teo found out who brought his mother ashore.",
+    connection: :mother_ashore,
   ),
   aside(:captain, "That boy's family owes me [one fare].", ["I think that's my mum"]),
   aside(
     :captain,
     "To Whoever Was Playing. I licked [that stamp] myself.",
     ["addressed To Whoever Was Playing"],
-    connection: "The captain learned what became of her passengers' letter.",
+    connection: :letter_traced,
   ),
   aside(
     :captain,
     "I heard, madam. I steered by you.",
     ["supposed that nobody heard", "out of the dark came a piano"],
     to: :quiet,
-    connection: "The captain met the person she had steered by.",
+    connection: :steered_by,
   ),
   aside(
     :adair,
     "Then I have [a letter] for you, dear. Sorry it's late.",
     ["supposed that nobody heard", "played until morning", "addressed To Whoever Was Playing"],
     to: :quiet,
-    connection: "The letter was delivered, forty years late.",
+    connection: :letter_delivered,
   ),
   aside(
     :pomfret,
     "Madam, [the suitcase] is yours. That piano was faulty.",
     ["supposed that nobody heard", "grew up in the lighthouse", "the brown suitcase"],
     to: :quiet,
-    connection: "The keeper's daughter got her father's money back.",
+    connection: :money_back,
   ),
   aside(
     :quiet,
@@ -94,6 +95,6 @@ pub const asides: List<Aside> = [
     :quiet,
     "And [that boy] is still playing my wrong note.",
     ["supposed that nobody heard", "with the wrong note, louder"],
-    connection: "The quiet passenger learned that her wrong note is going to music college.",
+    connection: :wrong_note,
   ),
 ]

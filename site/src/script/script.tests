@@ -1,6 +1,7 @@
 // These proofread the script for the slips that would spoil a conversation without breaking it.
 import ../rules/cast { passengers }
 import ./asides { asides }
+import ./connections { Connection }
 import ./small_talk { small_talk }
 import ./stories { story }
 import ./thoughts { thoughts }
@@ -42,4 +43,11 @@ test "every thought has a reply from each talker, and from whoever it reminds" {
 
 test "the quiet passenger asks no questions, since she has no replies to most answers" {
   expect story(:quiet).all(phrase => phrase.cadence != :question)
+}
+
+test "each connection is made by one aside, which one of its two people says" {
+  for connection in Connection.all {
+    speakers = asides.filter(aside => aside.connection == connection).map(aside => aside.speaker)
+    expect speakers == [connection.one] or speakers == [connection.other]
+  }
 }

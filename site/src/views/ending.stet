@@ -3,6 +3,7 @@ import widgets/tabs
 import ../game
 import ../rules/cast { Person, passengers }
 import ../rules/outcome { fate, possible_connections }
+import ../script/connections { finding }
 import ../script/epilogues { epilogue }
 import ./name_tags { StoryBar }
 import ./review { EveryWord, Timing }
@@ -49,7 +50,7 @@ view Stories() {
   </ul>
   <h3>"Connections made: {@connections.size} of {possible_connections}"</h3>
   <ul class="connections">
-    for connection in @connections { <li>{connection}</li> }
+    for connection in @connections { <li>{finding(connection)}</li> }
   </ul>
   if @connections.size < possible_connections {
     <p class="more">
