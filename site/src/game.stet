@@ -2,6 +2,7 @@
 import ./rules/journey { Journey }
 import ./rules/melody { Melody }
 import ./rules/mind { Spent }
+import ./rules/seat { run_up }
 import ./rules/utterance { Utterance }
 import ./settings
 import ./sound/loudspeaker { Loudspeaker }
@@ -11,9 +12,6 @@ pub type Phase = boarding | riding | paused | arrived
 // A page that stalls for longer than this loses the time, so that you don't miss a phrase. But a
 // voice plays on through a stall, so the night keeps up with it to the end of its phrase.
 const longest_frame = 250.0
-
-// Going back to a thought gives you this long to find your bearings.
-const run_up = 2500
 
 pub var phase = Phase.boarding
 pub var journey = Journey()

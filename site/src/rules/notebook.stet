@@ -1,0 +1,98 @@
+// What you've heard, over all your nights. A journey knows nothing of it.
+import ../script/asides { asides }
+import ../script/connections { Connection }
+import ../script/stories { story }
+import ./cast { Person, passengers }
+import ./journey { Journey }
+import ./outcome
+import ./phrase { Phrase }
+import ./seat { Seat, seat_before_last_thought }
+
+// The furthest that a story has got, when in its night it got there, and where to pick it up.
+pub data Bookmark { phrases: Int, reached_at: Int, seat: Seat }
+
+// A story is heard in order, so a count of its phrases says which they were.
+pub type Notebook {
+  pub readonly bookmarks: Map<Person, Bookmark>,
+  pub readonly connections: List<Connection>,
+}
+  claim every person, mark in @bookmarks { 1 <= mark.phrases <= story(person).size }
+
+pub fn Notebook.new() -> Notebook {
+  claim result.bookmarks.is_empty() and result.connections.is_empty()
+
+  Notebook { bookmarks: Map(), connections: [] }
+}
+
+pub fn Notebook.place(self, person: Person) -> Int { @bookmarks.get(person)?.phrases else 0 }
+
+pub fn Notebook.heard(self, person: Person) -> [Phrase] { story(person)[..@place(person)] }
+
+pub fn Notebook.is_finished(self, person: Person) -> Bool { @place(person) == story(person).size }
+
+// What one night has given you so far.
+pub fn notes_on(journey: Journey) -> Notebook {
+  claim every person in passengers { result.place(person) == journey.record.place(person) }
+  claim every connection: Connection {
+    result.connections.has(connection) == any said in journey.record.said {
+      not said.is_cut
+        and said.line.part is :aside(number)
+        and asides[number].connection == connection
+    }
+  }
+
+  var bookmarks = Map<Person, Bookmark>()
+  for person in passengers {
+    if bookmark(journey, person) is some(mark) { bookmarks[person] = mark }
+  }
+
+  Notebook { bookmarks, connections: outcome.connections(journey.record) }
+}
+
+fn bookmark(journey: Journey, person: Person) -> Bookmark? {
+  last = try journey.record.said.last_where(it => it.advances(person))
+  Bookmark {
+    phrases: journey.record.place(person),
+    reached_at: last.end,
+    seat: seat_before_last_thought(journey, last.end),
+  }
+}
+
+// Of two bookmarks, it keeps the further, or else the earlier in its night, or else its own.
+pub fn Notebook.add(edit self, other: Notebook) {
+  claim every person: Person {
+    @place(person) == max(old @place(person), other.place(person))
+  }
+
+  claim every connection: Connection {
+    @connections.has(connection)
+      == (old @connections.has(connection) or other.connections.has(connection))
+  }
+
+  claim every person: Person {
+    @bookmarks.get(person) == better_of(old @bookmarks.get(person), other.bookmarks.get(person))
+  }
+
+  for person, mark in other.bookmarks {
+    if @bookmarks.get(person) is some(kept) and not mark.beats(kept) { continue }
+    @bookmarks[person] = mark
+  }
+
+  for connection in other.connections {
+    if not @connections.has(connection) { @connections.push(connection) }
+  }
+}
+
+fn Bookmark.beats(self, kept: Bookmark) -> Bool {
+  @phrases > kept.phrases or (@phrases == kept.phrases and @reached_at < kept.reached_at)
+}
+
+pub spec fn better_of(kept: Bookmark?, offered: Bookmark?) -> Bookmark? {
+  mine = kept else return offered
+  theirs = offered else return kept
+  if mine.phrases != theirs.phrases {
+    return if mine.phrases > theirs.phrases { kept } else { offered }
+  }
+
+  if mine.reached_at <= theirs.reached_at { kept } else { offered }
+}

@@ -1,0 +1,74 @@
+import ./journey { replay }
+import ./nights { best_night, drawn_night, end_of_night }
+
+fn notebook_of(nights: [Journey]) -> Notebook {
+  var notebook = Notebook()
+  for night in nights { notebook.add(notes_on(night)) }
+  notebook
+}
+
+fn places(notebook: Notebook) -> List<Int> { passengers.map(person => notebook.place(person)) }
+
+fn seat_of(notebook: Notebook, person: Person) -> Seat {
+  notebook.bookmarks.get(person)?.seat else panic("that story wasn't begun")
+}
+
+test "a phrase goes in as its last word ends, and one that's cut off doesn't" {
+  expect places(notes_on(replay([], 5586))) == [0, 0, 0, 0, 0]
+  expect places(notes_on(replay([], 5587))) == [1, 0, 0, 0, 0]
+  expect notes_on(replay([7000], 12_000)).heard(:pomfret).map(it => it.text)
+    == ["All my life I have travelled in pianos,"]
+}
+
+test "a thought that comes as the last phrase ends is the one to go back to" {
+  expect seat_of(notes_on(replay([7000], 12_000)), :pomfret) == Seat { presses: [], at: 3087 }
+}
+
+test "a worse night takes nothing out" {
+  notebook = notebook_of([replay(best_night, end_of_night), replay([], end_of_night)])
+  expect places(notebook) == [15, 15, 15, 15, 8] and notebook.connections.size == 7
+}
+
+test "a story is picked up on the night that got furthest, or else got there earliest" {
+  nights = [replay([], end_of_night), replay([7000], end_of_night)]
+  notebook = notebook_of(if each(true, false) { nights.reversed() } else { nights })
+  expect places(notebook) == [15, 3, 9, 6, 0]
+  letter = seat_of(notebook, :adair)
+  expect letter.presses == [7000] and (letter.at + 50) / 100 == 1794
+  fog = seat_of(notebook, :captain)
+  expect fog.presses == [] and (fog.at + 50) / 100 == 3030
+}
+
+test "on an exact tie, the night that's already kept stays" {
+  // Both presses wait for the same last word, so the nights differ in nothing else.
+  (first, second) = each((11_000, 11_500), (11_500, 11_000))
+  notebook = notebook_of([replay([first], end_of_night), replay([second], end_of_night)])
+  expect seat_of(notebook, :captain).presses == [first]
+}
+
+// This goes by the words that were spoken, and by going back in each night, and not by counts.
+test "over several abandoned nights, it has just what was heard out, and knows the way back" (
+  seeds: [u32; 3],
+) {
+  nights = seeds.map(seed => drawn_night(seed).rewound_to(Int(seed) % end_of_night))
+  notebook = notebook_of(nights)
+  heard = nights.flat_map(night => night.record.said.filter(it => not it.is_cut))
+  texts = Set.of(heard.map(it => (it.speaker(), it.line.phrase.text)))
+  for aside in asides {
+    connection = aside.connection else continue
+    expect notebook.connections.has(connection) == texts.has((aside.speaker, aside.phrase.text))
+  }
+
+  for person in passengers {
+    expect notebook.heard(person) == story(person).filter(it => texts.has((person, it.text)))
+    last = notebook.heard(person).last() else continue
+    earliest = heard
+        .filter(it => it.speaker() == person and it.line.phrase == last)
+        .min_by(it => it.end)
+      else panic("it was heard")
+    night = nights.first_where(it => it.record.said.has(earliest)) else panic("on some night")
+    mind = night.rewound_to(earliest.end).mind
+    since = mind.held?.since else (mind.spent.last()?.since else panic("a thought had come"))
+    expect seat_of(notebook, person).night() == night.rewound_to(since - 2500)
+  }
+}
