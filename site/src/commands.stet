@@ -24,8 +24,13 @@ fn available(phase: game.Phase) -> List<Command<Action>> {
 var listener = Listener()
 
 // Space speaks as it goes down, wherever the focus is. A button would wait for it to come up.
-pub fn press(event: KeyEvent) {
-  chosen = @listener.press(event, available(game.phase)) else return
+pub fn press(event: KeyEvent) { obey(event, available(game.phase)) }
+
+// The night stays paused for as long as the notebook is open.
+pub fn press_while_reading(event: KeyEvent) { obey(event, [mute]) }
+
+fn obey(event: KeyEvent, commands: [Command<Action>]) {
+  chosen = @listener.press(event, commands) else return
   if event.repeat { return }
   match chosen {
     :speak => game.speak(event.time_stamp)

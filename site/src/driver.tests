@@ -1,5 +1,6 @@
 // Steps that the page tests share. The opening's times are listed in rules/journey.tests.
 import test_tabs { BrowserTab, css, open_tab, wait }
+import ./rules/cast { passengers }
 import ./rules/nights { end_of_night }
 import ./rules/utterance { Utterance }
 import ./sound/loudspeaker { Loudspeaker }
@@ -37,17 +38,40 @@ pub fn ride_to_the_end(presses: [Int]) -> BrowserTab {
   tab = open_tab("/")
   tab.set_frame_rate(5)
   tab.click("Take your seat")
-  var now = 0
+  ride(tab, presses)
+  tab
+}
+
+// Plays on in a night that has just been taken up at the time `from`.
+pub fn ride(tab: BrowserTab, presses: [Int], from: Int = 0, until: Int = end_of_night) {
+  var now = from
   for press in presses {
     wait(Duration.from_ms(press - now))
     tab.press("space")
     now = press
   }
 
-  wait(Duration.from_ms(end_of_night - now))
-  tab
+  wait(Duration.from_ms(until - now))
 }
 
 pub fn caption(tab: BrowserTab) -> Text { tab.texts(css(".current .word")).join(" ") }
 
 pub fn verdict(tab: BrowserTab) -> Text { tab.texts(css(".mind .verdict > *")).join(" ") }
+
+// The time in the night, going by how far the pitch line has scrolled.
+pub fn night_time(tab: BrowserTab) -> F64 {
+  transform = tab.attribute(css(".pitch-line > g"), "transform") else panic("it scrolls")
+  8100.0 - (transform.replace("translate(", "").cut(' ').0.to_float() else panic("by a number"))
+}
+
+// The same in seconds, as a ticket would give it.
+pub fn clock(tab: BrowserTab) -> Text { (night_time(tab) / 1000.0).to_fixed(1) }
+
+// How many phrases of each story the notebook shows, and how many connections.
+pub fn noted(tab: BrowserTab) -> (List<Int>, Int) {
+  tab.click("Notebook")
+  phrases = passengers.map(person => tab.count(css(".entry.voice-{person.name} .phrase")))
+  made = tab.count(css(".links .made"))
+  tab.click("Close")
+  (phrases, made)
+}

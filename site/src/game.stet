@@ -1,8 +1,9 @@
 // The page's state: the journey, and the clock that drives it.
+import ./memory
 import ./rules/journey { Journey }
 import ./rules/melody { Melody }
 import ./rules/mind { Spent }
-import ./rules/seat { run_up }
+import ./rules/seat { Seat, run_up }
 import ./rules/utterance { Utterance }
 import ./settings
 import ./sound/loudspeaker { Loudspeaker }
@@ -35,6 +36,11 @@ pub fn go_back_to(thought: Spent) {
   ride_on()
 }
 
+pub fn return_to(seat: Seat) {
+  @journey = seat.night()
+  ride_on()
+}
+
 pub fn ride_on() {
   Loudspeaker.switch_on()
   Loudspeaker.hush()
@@ -61,7 +67,9 @@ fn catch_up(time_stamp: F64) {
   @read_at = time_stamp
   left_to_hear = @speaking.map(said => said.end - @now) else 0
   @exact_time += min(gap * settings.pace, max(longest_frame * settings.pace, F64(left_to_hear)))
+  heard = @journey.record.said.size
   @journey.advance_to(@exact_time.to_int() else panic("a time stamp is finite"))
+  if @journey.record.said.size > heard { memory.keep(@journey) }
 }
 
 task ride {

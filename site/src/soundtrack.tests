@@ -1,5 +1,5 @@
-import test_tabs { BrowserTab, css, open_tab, wait }
-import ./driver { Silent, speak_after, take_seat, verdict }
+import test_tabs { open_tab, wait }
+import ./driver { Silent, night_time, speak_after, take_seat, verdict }
 import ./rules/journey { replay }
 
 with test_tabs, Loudspeaker = Silent {}
@@ -44,12 +44,6 @@ test "if the page stalls while a voice plays on, a press as it falls is still no
   tab.set_frame_rate(10)
   wait(2s)
   expect verdict(tab).starts_with("A change of subject")
-}
-
-// The time in the night, going by how far the pitch line has scrolled.
-fn night_time(tab: BrowserTab) -> F64 {
-  transform = tab.attribute(css(".pitch-line > g"), "transform") else panic("it scrolls")
-  8100.0 - (transform.replace("translate(", "").cut(' ').0.to_float() else panic("by a number"))
 }
 
 table FrameRate | per_second: Int {

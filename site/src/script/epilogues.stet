@@ -1,4 +1,4 @@
-// What's said of each story at the last station.
+// What's said of each story at the last station, and in the notebook.
 import ../rules/cast { Person }
 
 // `hint` is for a story that was never begun, and gives nothing of it away.
@@ -32,4 +32,15 @@ pub fn epilogue(person: Person) -> Epilogue {
       hint: "Turn the subject to her once Mr. Pomfret has finished, or while he's cut off. Then leave the silence alone.",
     }
   }
+}
+
+// The notebook's hint, for a story of which you have never heard a phrase. It gives nothing of it
+// away either, and makes sense before your first night.
+pub table lead(person: Person) -> Str {
+  :pomfret       => "He needs no encouragement. Just let him finish a phrase."
+  :teo           => "He won't compete, so change the subject his way before he gets off."
+  :captain       => "She gets on at Brack. Leave her some room, or change the subject her way."
+  :adair         => "She gets on at Tarn Junction, and likes to be answered."
+  :quiet or :you =>
+    "Turn the subject to her once Mr. Pomfret has finished, or while he's cut off. Then leave the silence alone."
 }

@@ -1,6 +1,7 @@
 .ending { display: grid; gap: 14px; padding: 18px 4px 40px; animation: arrive 900ms }
 header { display: flex; flex-wrap: wrap; gap: 12px 32px; align-items: center; justify-content: space-between }
 h2 { flex: 1 1 20rem; margin: 0; font: 1.65rem/1.25 var(--serif); outline: none }
+.onward { display: flex; flex-wrap: wrap; gap: 12px; align-items: center }
 h3 { margin: 0; font: 1.2rem/1.25 var(--serif) }
 ul { margin: 0; padding: 0; list-style: none }
 

@@ -6,6 +6,7 @@ import ../rules/outcome { fate, possible_connections }
 import ../script/connections { finding }
 import ../script/epilogues { epilogue }
 import ./name_tags { StoryBar }
+import ./notebook { NotebookButton }
 import ./review { EveryWord, Timing }
 
 table Part   | title: Str {
@@ -21,7 +22,10 @@ pub view Ending() {
     <header>
       // The heading takes the focus, so that one last press of Space can't start another night.
       <h2 tabindex="-1" autofocus>{outcome.headline(game.journey.record)}</h2>
-      <button class="primary large" on.click={game.board()}>"Ride again"</button>
+      <div class="onward">
+        <NotebookButton/>
+        <button class="primary large" on.click={game.board()}>"Ride again"</button>
+      </div>
     </header>
     <tabs.Tabs
       id="night"

@@ -4,6 +4,7 @@ h2 { margin: 0; font: 1.8rem/1.2 var(--serif) }
 .pitch em { position: relative; top: 0.15em; color: var(--brass) }
 .go { display: grid; gap: 8px; text-align: center }
 .go small { color: var(--dim) }
+.welcome > footer { grid-column: 1 / -1; display: flex; flex-wrap: wrap; gap: 12px; align-items: center; justify-content: space-between }
 
 .readings { grid-column: 1 / -1; display: grid; grid-template-columns: repeat(auto-fit, minmax(15rem, 1fr)); gap: 10px; margin: 0 }
 .readings div { display: block; padding: 9px 14px; border-radius: var(--radius); background: var(--panel) }
@@ -11,6 +12,6 @@ h2 { margin: 0; font: 1.8rem/1.2 var(--serif) }
 .readings dd { margin: 0; color: var(--dim); font-size: 0.85rem }
 
 .paused { display: grid; gap: 16px }
-.paused footer { display: flex; justify-content: end; gap: 10px }
+.paused footer { display: flex; flex-wrap: wrap; justify-content: end; gap: 10px }
 
 @media (max-width: 700px) { .welcome { grid-template-columns: 1fr } }

@@ -4,6 +4,7 @@ import widgets/shortcuts
 import ../commands
 import ../game
 import ../settings { Switches }
+import ./notebook { NotebookButton }
 
 pub view Welcome() {
   <section class="welcome">
@@ -21,7 +22,10 @@ pub view Welcome() {
       <small>"About six minutes, and best with sound"</small>
     </div>
     <Readings/>
-    <Switches/>
+    <footer>
+      <Switches/>
+      <NotebookButton/>
+    </footer>
   </section>
 }
 
@@ -52,6 +56,7 @@ pub view PauseDialog() {
       <shortcuts.Sheet commands={commands.while_riding}/>
       <Switches/>
       <footer>
+        <NotebookButton/>
         <button on.click={game.board()}>"Start over"</button>
         <button class="primary" autofocus on.click={game.ride_on()}>"Ride on"</button>
       </footer>

@@ -1,0 +1,76 @@
+// The notebook: each story as far as you've ever heard it, and the connections between them.
+import icons { Icon }
+import widgets/dialog
+import ../commands
+import ../game
+import ../memory
+import ../rules/cast { Person, passengers }
+import ../script/connections { Connection, finding }
+import ../script/epilogues { epilogue, lead }
+
+// The notebook lies over whatever has its button, and goes when that does.
+pub view NotebookButton() {
+  var is_open = false
+
+  <button on.click={@is_open = true}><Icon name={icons.book_open}/>"Notebook"</button>
+  if @is_open { <NotebookDialog on.close={@is_open = false}/> }
+}
+
+view NotebookDialog(on.close) {
+  live finished = passengers.count(person => memory.notebook.is_finished(person))
+  live made = Connection.all.count(it => memory.notebook.connections.has(it))
+
+  <dialog.Dialog
+    class="notebook"
+    aria-label="Your notebook"
+    on.close={on.close()}
+    on.keydown={commands.press_while_reading(event)}
+  >
+    <header>
+      <h2>"Your notebook"</h2>
+      <button on.click={on.close()}>"Close"</button>
+      <p class="counts">
+        <span>"{@finished} of {passengers.size} stories finished"</span>
+        <span>"{@made} of {Connection.all.size} connections made"</span>
+      </p>
+    </header>
+    <ul class="entries" aria-label="Stories">
+      for person in passengers { <Entry person={person}/> }
+    </ul>
+    <h3>"Connections"</h3>
+    <ul class="links">
+      for connection in Connection.all {
+        if memory.notebook.connections.has(connection) {
+          <li class="made">{finding(connection)}</li>
+        } else {
+          <li class="missing">{connection.hint()}</li>
+        }
+      }
+    </ul>
+  </dialog.Dialog>
+}
+
+view Entry(person: Person) {
+  live is_finished = memory.notebook.is_finished(person)
+
+  <li class="entry voice-{person.name}" class.finished={@is_finished}>
+    <small>{person.title}</small>
+    if memory.notebook.bookmarks.get(person) is some(mark) {
+      title = epilogue(person).title
+      <h3>{title}</h3>
+      <p>
+        for place, phrase in memory.notebook.heard(person) key place {
+          <span class="phrase">"{phrase.text} "</span>
+        }
+      </p>
+      if not @is_finished {
+        <button aria-label="Pick it up: {title}" on.click={game.return_to(mark.seat)}>
+          <Icon name={icons.bookmark}/>
+          "Pick it up"
+        </button>
+      }
+    } else {
+      <p class="lead">{lead(person)}</p>
+    }
+  </li>
+}

@@ -1,0 +1,99 @@
+import test_tabs { css, open_tab, role, wait }
+import ../driver { Silent, clock, noted, ride, ride_to_the_end, speak_after, take_seat, verdict }
+import ../script/stories { story }
+import ../sound/loudspeaker { Loudspeaker }
+
+with test_tabs, Loudspeaker = Silent {}
+
+test "before your first night, the notebook has only tellers and hints" {
+  tab = open_tab("/")
+  tab.click("Notebook")
+  expect tab.texts(css(".counts span")) == ["0 of 5 stories finished", "0 of 7 connections made"]
+  expect tab.texts(css(".entry")) == passengers.map(person => "{person.title} {lead(person)}")
+  expect tab.texts(css(".links li")) == [
+    "Something between Mr. Pomfret and Captain Ruane.",
+    "Something between Teo and Captain Ruane.",
+    "Something between Captain Ruane and Mrs. Adair.",
+    "Something between the quiet one and Mr. Pomfret.",
+    "Something between the quiet one and Teo.",
+    "Something between the quiet one and Captain Ruane.",
+    "Something between the quiet one and Mrs. Adair.",
+  ]
+}
+
+test "it has the phrase that was finished, and nothing of the one that was cut off" {
+  tab = speak_after(7s)
+  wait(5s)
+  tab.press("p")
+  tab.click("Notebook")
+  expect tab.texts(css(".entry"))[..2] == [
+    "Mr. Pomfret The Green Piano All my life I have travelled in pianos, Pick it up",
+    "Teo {lead(:teo)}",
+  ]
+}
+
+test "the night stays paused while you read, and the keys take you in and out" {
+  tab = take_seat()
+  wait(7s)
+  tab.press("p")
+  tab.press_in("Notebook", "enter")
+  expect tab.is_focused("Close")
+  tab.press("p")
+  tab.press("m")
+  wait(1m)
+  expect tab.is_visible(role(:dialog, "Your notebook")) and clock(tab) == "7.0"
+  expect Loudspeaker.set_muted.calls.last()?.args.is_muted == true
+
+  tab.press(each("escape", "space"))
+  wait(1m)
+  expect tab.count(css(".notebook")) == 0 and tab.is_focused("Notebook") and clock(tab) == "7.0"
+}
+
+test "an abandoned night stays in it, and can be picked up from a later one" {
+  tab = speak_after(11_300ms)
+  wait(1s)
+  tab.press("p")
+  tab.click("Start over")
+  wait(1s)
+  tab.press("p")
+  expect noted(tab) == ([3, 0, 0, 0, 0], 0)
+  tab.click("Notebook")
+  tab.press_in("Pick it up: The Green Piano", "enter")
+  expect clock(tab) == "3.1" and tab.count(css("dialog")) == 0
+
+  // The press came after that, so it's gone.
+  wait(10s)
+  expect verdict(tab) == "" and clock(tab) == "13.1"
+}
+
+test "after a silent night, it has one whole story and two to pick up" {
+  tab = ride_to_the_end([])
+  expect noted(tab) == ([15, 0, 9, 6, 0], 2)
+  tab.click("Notebook")
+  expect tab.texts(css(".counts span")) == ["1 of 5 stories finished", "2 of 7 connections made"]
+  expect tab.texts(css(".links .made")) == [
+    "Mr. Pomfret recognized the sour note in the fog.",
+    "The captain learned what became of her passengers' letter.",
+  ]
+  expect tab.texts(css(".entry.voice-pomfret p")) == [story(:pomfret).map(it => it.text).join(" ")]
+  expect tab.texts(css(".entry h3")) == ["The Green Piano", "The Fog", "The Letter"]
+  expect tab.texts(css(".entry:has(button) h3")) == ["The Fog", "The Letter"]
+}
+
+test "picking up The Letter gets it further, and the ending tells of that night alone" {
+  set_time_limit(120s)
+  tab = ride_to_the_end([])
+  tab.click("Notebook")
+  tab.click("Pick it up: The Letter")
+  expect clock(tab) == "194.6"
+  wait(2400ms)
+  expect tab.count(css(".thought")) == 0
+  wait(200ms)
+  expect tab.texts(css(".thought q")) == ["Never trust a salesman."]
+  ride(tab, [208_800], from: 197_200, until: 210_000)
+  expect verdict(tab).starts_with("An answer to Mrs. Adair.")
+  ride(tab, [], from: 210_000)
+  expect tab.is_visible("Connections made: 1 of 7")
+  expect tab.attribute(css(".story.voice-captain .story-bar"), "aria-valuenow") == "6"
+  expect noted(tab) == ([15, 0, 9, 12, 0], 2)
+}
