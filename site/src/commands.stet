@@ -26,7 +26,7 @@ var listener = Listener()
 // Space speaks as it goes down, wherever the focus is. A button would wait for it to come up.
 pub fn press(event: KeyEvent) { obey(event, available(game.phase)) }
 
-// The night stays paused for as long as the notebook is open.
+// The night stays paused for as long as the notebook or your timing is open.
 pub fn press_while_reading(event: KeyEvent) { obey(event, [mute]) }
 
 fn obey(event: KeyEvent, commands: [Command<Action>]) {

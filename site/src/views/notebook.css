@@ -1,10 +1,7 @@
-.notebook { width: 46rem; max-width: calc(100vw - 20px); color: var(--cream); text-align: start }
-header { display: grid; grid-template-columns: 1fr auto; gap: 4px 16px; align-items: center }
-h2 { margin: 0; font: 1.8rem/1.2 var(--serif) }
 h3 { margin: 0; font: 1.2rem/1.25 var(--serif) }
 ul { margin: 0; padding: 0; list-style: none }
 p, li { margin: 0; max-width: none }
-.counts { grid-column: 1 / -1; display: flex; flex-wrap: wrap; gap: 0 20px; color: var(--brass) }
+.counts { display: flex; flex-wrap: wrap; gap: 0 20px; color: var(--brass) }
 
 .entries { display: grid; gap: 10px; margin: 16px 0 20px }
 

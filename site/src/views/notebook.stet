@@ -1,12 +1,11 @@
 // The notebook: each story as far as you've ever heard it, and the connections between them.
 import icons { Icon }
-import widgets/dialog
-import ../commands
 import ../game
 import ../memory
 import ../rules/cast { Person, passengers }
 import ../script/connections { Connection, finding }
 import ../script/epilogues { epilogue, lead }
+import ./overlay { Overlay }
 
 // The notebook lies over whatever has its button, and goes when that does.
 pub view NotebookButton() {
@@ -20,20 +19,11 @@ view NotebookDialog(on.close) {
   live finished = passengers.count(person => memory.notebook.is_finished(person))
   live made = Connection.all.count(it => memory.notebook.connections.has(it))
 
-  <dialog.Dialog
-    class="notebook"
-    aria-label="Your notebook"
-    on.close={on.close()}
-    on.keydown={commands.press_while_reading(event)}
-  >
-    <header>
-      <h2>"Your notebook"</h2>
-      <button on.click={on.close()}>"Close"</button>
-      <p class="counts">
-        <span>"{@finished} of {passengers.size} stories finished"</span>
-        <span>"{@made} of {Connection.all.size} connections made"</span>
-      </p>
-    </header>
+  <Overlay title="Your notebook" on.close={on.close()}>
+    <p class="counts">
+      <span>"{@finished} of {passengers.size} stories finished"</span>
+      <span>"{@made} of {Connection.all.size} connections made"</span>
+    </p>
     <ul class="entries" aria-label="Stories">
       for person in passengers { <Entry person={person}/> }
     </ul>
@@ -47,7 +37,7 @@ view NotebookDialog(on.close) {
         }
       }
     </ul>
-  </dialog.Dialog>
+  </Overlay>
 }
 
 view Entry(person: Person) {

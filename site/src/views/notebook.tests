@@ -46,7 +46,7 @@ test "the night stays paused while you read, and the keys take you in and out" {
 
   tab.press(each("escape", "space"))
   wait(1m)
-  expect tab.count(css(".notebook")) == 0 and tab.is_focused("Notebook") and clock(tab) == "7.0"
+  expect tab.count(css(".overlay")) == 0 and tab.is_focused("Notebook") and clock(tab) == "7.0"
 }
 
 test "an abandoned night stays in it, and can be picked up from a later one" {

@@ -7,6 +7,7 @@ rect.telling { color: var(--voice) }
 rect.chatter { color: var(--voice); opacity: 0.25 }
 figcaption { margin-top: 4px; color: var(--dim); font-size: 0.82rem }
 
+.none-yet { margin: 0; color: var(--dim) }
 .moments { margin: 0; padding: 0; list-style: none }
 
 .moments li {

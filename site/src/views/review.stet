@@ -1,4 +1,4 @@
-// Two ways to look back over the night: by your own timing, or word for word.
+// Two ways to look back over the night so far: by your own timing, or word for word.
 import icons { Icon }
 import ../game
 import ../rules/caption { as_heard }
@@ -6,10 +6,25 @@ import ../rules/cast { Person }
 import ../rules/route
 import ../rules/utterance { Utterance }
 import ../script/thoughts { thoughts }
+import ./overlay { Overlay }
 import ./thought { Verdict, tone }
+
+pub view TimingButton() {
+  var is_open = false
+
+  <button on.click={@is_open = true}>"Your timing"</button>
+  if @is_open {
+    <Overlay title="Your timing so far" on.close={@is_open = false}><Timing/></Overlay>
+  }
+}
 
 pub view Timing() {
   <Score/>
+  if game.journey.mind.spent.is_empty() {
+    <p class="none-yet">
+      "Once a thought has been said or gone stale, you can try it again from here."
+    </p>
+  }
   <ol class="moments">
     for spent in game.journey.mind.spent key spent.id {
       <li>

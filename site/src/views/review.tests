@@ -1,5 +1,5 @@
 import test_tabs { css, wait }
-import ../driver { Silent, ride_to_the_end, verdict }
+import ../driver { Silent, clock, ride, ride_to_the_end, take_seat, verdict }
 import ../rules/nights { late_thought_night }
 import ../sound/loudspeaker { Loudspeaker }
 
@@ -54,4 +54,31 @@ test "an unsaid thought's words are in its row just once" {
     == "Everyone gets it wrong the first time. It went stale. You never said it. Try again"
   expect rows.last()
     == "There's always someone listening. The train got in first. You never said it. Try again"
+}
+
+test "the pause has your timing so far, and Try again goes back from there" {
+  tab = take_seat()
+  ride(tab, [7000], until: 12_000)
+  tab.press("p")
+  tab.click("Your timing")
+  expect tab.texts(css(".moments strong")) == ["An interruption of Mr. Pomfret."]
+  tab.click("Try again: Everyone gets it wrong the first time.")
+  expect clock(tab) == "3.1" and tab.count(css("dialog")) == 0
+  ride(tab, [11_200], from: 3087, until: 12_500)
+  expect verdict(tab).starts_with("A change of subject, toward Teo.")
+}
+
+test "a thought has no row in the pause until it has been said or gone stale" {
+  tab = take_seat()
+  wait(25s)
+  tab.press("p")
+  tab.press_in("Your timing", "enter")
+  expect tab.count(css(".moments li")) == 0 and tab.count(css(".none-yet")) == 1
+  tab.press("escape")
+  tab.press("p")
+  wait(1s)
+  tab.press("p")
+  tab.click("Your timing")
+  expect tab.texts(css(".moments strong")) == ["It went stale."]
+  expect tab.count(css(".none-yet")) == 0
 }

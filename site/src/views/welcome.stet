@@ -5,6 +5,7 @@ import ../commands
 import ../game
 import ../settings { Switches }
 import ./notebook { NotebookButton }
+import ./review { TimingButton }
 
 pub view Welcome() {
   <section class="welcome">
@@ -49,16 +50,26 @@ view Readings() {
 }
 
 pub view PauseDialog() {
-  <dialog.Dialog aria-label="Paused" on.close={game.ride_on()} on.keydown={commands.press(event)}>
+  <dialog.Dialog
+    class="pause"
+    aria-label="Paused"
+    on.close={game.ride_on()}
+    on.keydown={commands.press(event)}
+  >
     <div class="paused">
       <h2>"Held at a signal"</h2>
       <Readings/>
       <shortcuts.Sheet commands={commands.while_riding}/>
       <Switches/>
       <footer>
-        <NotebookButton/>
-        <button on.click={game.board()}>"Start over"</button>
-        <button class="primary" autofocus on.click={game.ride_on()}>"Ride on"</button>
+        <div>
+          <NotebookButton/>
+          <TimingButton/>
+        </div>
+        <div>
+          <button on.click={game.board()}>"Start over"</button>
+          <button class="primary" autofocus on.click={game.ride_on()}>"Ride on"</button>
+        </div>
       </footer>
     </div>
   </dialog.Dialog>
