@@ -18,9 +18,9 @@ pub Silent is Loudspeaker {
   fn set_muted(self, _is_muted: Bool) {}
 }
 
-pub fn take_seat() -> BrowserTab {
+pub fn take_seat(frame_rate: Int = 10) -> BrowserTab {
   tab = open_tab("/")
-  tab.set_frame_rate(10)
+  tab.set_frame_rate(frame_rate)
   tab.click("Take your seat")
   tab
 }

@@ -1,4 +1,5 @@
 // The six people in the compartment.
+import json { Json }
 import ./route { Leg }
 
 // `boards` and `leaves` are stations' numbers, and `beat` is how long a syllable takes.
@@ -10,6 +11,8 @@ pub table Person | title: Str      | boards: Int | leaves: Int | beat: Int | res
   quiet          | "The quiet one" | 0           | 4           | 240       | "I was only saying…"
   you            | "You"           | 0           | 4           | 200       | ""
 }
+
+pub Person is Json
 
 pub const passengers: List<Person> = [:pomfret, :teo, :captain, :adair, :quiet]
 

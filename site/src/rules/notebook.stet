@@ -1,4 +1,5 @@
 // What you've heard, over all your nights. A journey knows nothing of it.
+import json { Json }
 import ../script/asides { asides }
 import ../script/connections { Connection }
 import ../script/stories { story }
@@ -10,6 +11,7 @@ import ./seat { Seat, seat_before_last_thought }
 
 // The furthest that a story has got, when in its night it got there, and where to pick it up.
 pub data Bookmark { phrases: Int, reached_at: Int, seat: Seat }
+pub Bookmark is Json
 
 // A story is heard in order, so a count of its phrases says which they were.
 pub type Notebook {
@@ -17,6 +19,8 @@ pub type Notebook {
   pub readonly connections: List<Connection>,
 }
   claim every person, mark in @bookmarks { 1 <= mark.phrases <= story(person).size }
+
+pub Notebook is Json
 
 pub fn Notebook.new() -> Notebook {
   claim result.bookmarks.is_empty() and result.connections.is_empty()

@@ -1,4 +1,5 @@
 // A moment in a night, small enough to keep. Nothing is random, so the presses give back the rest.
+import json { Json }
 import ./journey { Journey, replay }
 import ./mind { Mind }
 
@@ -6,6 +7,7 @@ import ./mind { Mind }
 pub const run_up = 2500
 
 pub data Seat { presses: List<Int>, at: Int }
+pub Seat is Json
 
 pub fn Seat.night(self) -> Journey { replay(@presses, @at) }
 

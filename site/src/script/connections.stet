@@ -1,4 +1,5 @@
 // What the passengers can find out from each other. An aside shows each of these to be true.
+import json { Json }
 import ../rules/cast { Person }
 
 pub table Connection | one: Person | other: Person {
@@ -10,6 +11,8 @@ pub table Connection | one: Person | other: Person {
   steered_by         | :quiet      | :captain
   letter_delivered   | :quiet      | :adair
 }
+
+pub Connection is Json
 
 pub table finding(connection: Connection) -> Str {
   :sour_note        => "Mr. Pomfret recognized the sour note in the fog."
