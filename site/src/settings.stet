@@ -1,22 +1,43 @@
 // The choices that change how the night is heard, and never what happens in it.
+import json { Json }
+import storage
 
-pub var is_muted = false
-pub var is_by_ear = false
-pub var is_unhurried = false
+data Choices { is_muted: Bool, is_by_ear: Bool, is_unhurried: Bool }
+Choices is Json
+
+live saved = storage.slot("edgewise.settings", Choices {
+  is_muted: false,
+  is_by_ear: false,
+  is_unhurried: false,
+})
+
+pub live is_muted = @saved.value.is_muted
+pub live is_by_ear = @saved.value.is_by_ear
+pub live is_unhurried = @saved.value.is_unhurried
 
 // How fast the game's clock runs.
 pub live pace = if @is_unhurried { 0.7 } else { 1.0 }
 
-pub fn toggle_sound() { @is_muted = not @is_muted }
+pub fn toggle_sound() { @saved.change(it => it.is_muted = not it.is_muted) }
 
 pub view Switches() {
   <div class="switches">
     <label>
-      <input type="checkbox" role="switch" checked={edit @is_unhurried}/>
+      <input
+        type="checkbox"
+        role="switch"
+        checked={@is_unhurried}
+        on.change={@saved.change(it => it.is_unhurried = checked)}
+      />
       "Slower talk"
     </label>
     <label>
-      <input type="checkbox" role="switch" checked={edit @is_by_ear}/>
+      <input
+        type="checkbox"
+        role="switch"
+        checked={@is_by_ear}
+        on.change={@saved.change(it => it.is_by_ear = checked)}
+      />
       "By ear: hide the pitch"
     </label>
   </div>

@@ -8,9 +8,10 @@ live is_riding = game.phase == :riding
 live speed = if @is_riding { game.journey.train.speed(game.now).round_to(2) } else { 0.0 }
 live is_standing = @is_riding and @speed == 0.0 and game.now > 1000
 
-// A new utterance takes the place of the old, which is how one is heard to be cut off.
+// A new utterance takes the place of the old, which is how one is heard to be cut off. Another tab
+// may change the pace in the middle of one.
 task voices {
-  restart on game.speaking, game.phase
+  restart on game.speaking, game.phase, settings.pace
 
   if game.phase == :paused { return Loudspeaker.hush() }
   said = game.speaking else return
