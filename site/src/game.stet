@@ -14,6 +14,9 @@ pub type Phase = boarding | riding | paused | arrived
 // voice plays on through a stall, so the night keeps up with it to the end of its phrase.
 const longest_frame = 250.0
 
+// A reload loses no more of the night than this, which is under a second at either pace.
+const keep_every = 500
+
 pub var phase = Phase.boarding
 pub var journey = Journey()
 
@@ -47,18 +50,24 @@ pub fn ride_on() {
   Loudspeaker.set_muted(settings.is_muted)
   @exact_time = F64(@journey.now)
   @read_at = none
-  @phase = :riding
+  @phase = if @journey.is_over() { :arrived } else { :riding }
+  keep()
 }
 
 pub fn pause() {
-  if @phase == :riding { @phase = :paused }
+  if @phase != :riding { return }
+  @phase = :paused
+  keep()
 }
+
+fn keep() { memory.keep(@journey) }
 
 // A press counts at its event's time stamp, which may be well after the last frame.
 pub fn speak(time_stamp: F64) {
   if @phase != :riding { return }
   catch_up(time_stamp)
   @journey.speak()
+  keep()
 }
 
 fn catch_up(time_stamp: F64) {
@@ -67,9 +76,14 @@ fn catch_up(time_stamp: F64) {
   @read_at = time_stamp
   left_to_hear = @speaking.map(said => said.end - @now) else 0
   @exact_time += min(gap * settings.pace, max(longest_frame * settings.pace, F64(left_to_hear)))
-  heard = @journey.record.said.size
+  before = milestone()
   @journey.advance_to(@exact_time.to_int() else panic("a time stamp is finite"))
-  if @journey.record.said.size > heard { memory.keep(@journey) }
+  if milestone() != before { keep() }
+}
+
+// It changes whenever time alone has brought something to keep.
+fn milestone() -> (Int, Int, Bool) {
+  (@journey.record.said.size, @now / keep_every, @journey.is_over())
 }
 
 task ride {
@@ -84,5 +98,5 @@ task pause_when_hidden {
   run while @phase == :riding
 
   while Window.is_visible() { await Window.wait_for(["visibilitychange"]) }
-  @phase = :paused
+  pause()
 }

@@ -33,6 +33,11 @@ pub fn Train.station(self) -> Station {
   if @arrival is none { route.origin(@leg) } else { :skerry }
 }
 
+// The station that the train last pulled out of.
+pub fn Train.last_left(self, now: Int) -> Station {
+  route.origin(if @leg > 0 and now < @under_way - ramp { @leg - 1 } else { @leg })
+}
+
 // People get on and off only once the train is standing, so until then they're the last leg's.
 pub fn Train.seated_leg(self, now: Int) -> Leg {
   if @leg > 0 and now < @under_way - stop_length + ramp { @leg - 1 } else { @leg }
@@ -75,6 +80,7 @@ test "the train brakes, stands and pulls away" {
   expect speeds == [1.0, 0.5, 0.0, 0.0, 0.5, 1.0, 1.0]
   expect train.past_platform(63_000) == 0.0 and train.station() == :brack
   expect train.seated_leg(62_499) == 0 and train.seated_leg(62_500) == 1
+  expect train.last_left(64_499) == :marlow_cross and train.last_left(64_500) == :brack
 }
 
 test "the scenery doesn't jump when the brakes go on" {

@@ -3,6 +3,8 @@ import widgets/dialog
 import widgets/shortcuts
 import ../commands
 import ../game
+import ../memory
+import ../rules/seat { Seat }
 import ../settings { Switches }
 import ./notebook { NotebookButton }
 import ./review { TimingButton }
@@ -19,8 +21,15 @@ pub view Welcome() {
       </p>
     </div>
     <div class="go">
-      <button class="primary large" autofocus on.click={game.board()}>"Take your seat"</button>
-      <small>"About six minutes, and best with sound"</small>
+      // Taking a new seat drops the old one, so one press of Space mustn't do that.
+      if memory.seat is some(seat) { <WayBack seat={seat}/> }
+      is_first = memory.seat is none
+      <div>
+        <button class="large" class.primary={is_first} autofocus={is_first} on.click={game.board()}>
+          "Take your seat"
+        </button>
+        <small>"About six minutes, and best with sound"</small>
+      </div>
     </div>
     <Readings/>
     <footer>
@@ -28,6 +37,24 @@ pub view Welcome() {
       <NotebookButton/>
     </footer>
   </section>
+}
+
+view WayBack(seat: Seat) {
+  live night = seat.night()
+  live station = @night.train.last_left(@night.now)
+
+  <div>
+    <button class="primary large" autofocus aria-describedby="last-left" on.click={game.return_to(seat)}>
+      "Back to your seat"
+    </button>
+    <small id="last-left">
+      if @night.is_over() {
+        "You left {@station.title}, and got to Skerry"
+      } else {
+        "You last left {@station.title}"
+      }
+    </small>
+  </div>
 }
 
 view Readings() {
