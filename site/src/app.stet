@@ -1,9 +1,11 @@
 // A night train, four talkers, and one thing to say.
 import icons { Icon }
 import site
+import widgets/dialog
 import widgets/tooltips { Tooltips }
 import ./commands
 import ./game
+import ./memory
 import ./settings
 import ./sound/loudspeaker { Loudspeaker, WebAudio }
 import ./soundtrack
@@ -19,6 +21,9 @@ import ./views/welcome { PauseDialog, Welcome }
 const config = site.Config { base: "./" }
 
 with Loudspeaker = WebAudio {}
+
+// Nothing is forgotten without a yes.
+claim before memory.forget_everything() { dialog.confirm returned true }
 
 view Page() {
   <div
@@ -37,6 +42,7 @@ view Page() {
       }
     </main>
     if game.phase == :paused { <PauseDialog/> }
+    <dialog.ConfirmDialog/>
     <Tooltips/>
   </div>
 }

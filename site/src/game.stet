@@ -20,6 +20,9 @@ const keep_every = 500
 pub var phase = Phase.boarding
 pub var journey = Journey()
 
+// The notebook's edition when this night began.
+var edition = 0
+
 // The journey's time with its fraction, and when the browser's clock was last read for it.
 var exact_time = 0.0
 var read_at: F64? = none
@@ -30,6 +33,7 @@ pub live melody: Melody? = @speaking.map(said => Melody(said))
 
 pub fn board() {
   @journey = Journey()
+  @edition = memory.latest_edition()
   ride_on()
 }
 
@@ -41,6 +45,7 @@ pub fn go_back_to(thought: Spent) {
 
 pub fn return_to(seat: Seat) {
   @journey = seat.night()
+  @edition = memory.notebook.edition
   ride_on()
 }
 
@@ -60,7 +65,7 @@ pub fn pause() {
   keep()
 }
 
-fn keep() { memory.keep(@journey) }
+fn keep() { memory.keep(@journey, @edition) }
 
 // A press counts at its event's time stamp, which may be well after the last frame.
 pub fn speak(time_stamp: F64) {
@@ -99,4 +104,13 @@ task pause_when_hidden {
 
   while Window.is_visible() { await Window.wait_for(["visibilitychange"]) }
   pause()
+}
+
+// Forgetting everything drops the night in every tab, since its words would get back in the notebook.
+task drop_forgotten_night {
+  run while @phase != :boarding and @edition < memory.notebook.edition
+
+  Loudspeaker.hush()
+  @journey = Journey()
+  @phase = :boarding
 }

@@ -1,24 +1,55 @@
 // What outlasts a night, kept in this browser.
+import json { Json }
 import storage
 import ./rules/journey { Journey }
 import ./rules/notebook { Notebook, notes_on }
 import ./rules/seat { Seat }
 
-live saved_notebook =
-  storage.slot("edgewise.notebook", Notebook(), on.outside_change: hear_from_another_tab())
+const notebook_key = "edgewise.notebook"
+const night_key = "edgewise.night"
 
-live saved_seat = storage.slot("edgewise.seat", Seat { presses: [], at: 0 })
+// `edition` is the notebook's, as it was when the night began.
+data LastNight { edition: Int, seat: Seat }
+LastNight is Json
 
-// Where you were in the night last ridden, in any tab.
-pub live seat: Seat? = @saved_seat.found
+live saved_notebook = storage.slot(notebook_key, Notebook(), on.outside_change: hear_from_another_tab())
+
+live saved_night = storage.slot<LastNight?>(night_key, none)
 
 // The tab has its own copy, so that nothing is lost if what's saved is overwritten or spoiled.
 pub var notebook = @saved_notebook.value
 
-pub fn keep(journey: Journey) {
-  @notebook.add(notes_on(journey))
+// Where you were in the night last ridden, in any tab, unless you've forgotten everything since.
+pub live seat: Seat? = if @saved_night.value is some(night) and night.edition >= @notebook.edition {
+  night.seat
+} else {
+  none
+}
+
+// A tab that was asleep may not have heard that another forgot everything, so this looks again.
+pub fn latest_edition() -> Int {
+  @saved_notebook.read_again()
+  max(@saved_notebook.value.edition, @notebook.edition)
+}
+
+pub fn keep(journey: Journey, edition: Int) {
+  @notebook.add(notes_on(journey, edition: edition))
   save_notebook()
-  @saved_seat.set(Seat { presses: journey.presses, at: journey.now })
+  if edition < @notebook.edition { return }
+  @saved_night.set(LastNight { edition, seat: Seat { presses: journey.presses, at: journey.now } })
+}
+
+pub fn forget_everything() {
+  @notebook = Notebook(edition: latest_edition() + 1)
+
+  // Removing works even when storage is full, and takes the copies that a slot keeps of spoiled text.
+  for key in Storage.keys(:local) {
+    if key.starts_with(notebook_key) or key.starts_with(night_key) {
+      _ = Storage.set(:local, key, none)
+    }
+  }
+
+  save_notebook()
 }
 
 // Afterward, this tab and what's saved both have all that either had.

@@ -13,8 +13,10 @@ import ./seat { Seat, seat_before_last_thought }
 pub data Bookmark { phrases: Int, reached_at: Int, seat: Seat }
 pub Bookmark is Json
 
-// A story is heard in order, so a count of its phrases says which they were.
+// A story is heard in order, so a count of its phrases says which they were. `edition` counts the
+// times that you've forgotten everything, by which a tab can tell that its own copy is out of date.
 pub type Notebook {
+  pub readonly edition: Int,
   pub readonly bookmarks: Map<Person, Bookmark>,
   pub readonly connections: List<Connection>,
 }
@@ -22,10 +24,10 @@ pub type Notebook {
 
 pub Notebook is Json
 
-pub fn Notebook.new() -> Notebook {
-  claim result.bookmarks.is_empty() and result.connections.is_empty()
+pub fn Notebook.new(edition: Int = 0) -> Notebook {
+  claim result.edition == edition and result.bookmarks.is_empty() and result.connections.is_empty()
 
-  Notebook { bookmarks: Map(), connections: [] }
+  Notebook { edition, bookmarks: Map(), connections: [] }
 }
 
 pub fn Notebook.place(self, person: Person) -> Int { @bookmarks.get(person)?.phrases else 0 }
@@ -34,8 +36,9 @@ pub fn Notebook.heard(self, person: Person) -> [Phrase] { story(person)[..@place
 
 pub fn Notebook.is_finished(self, person: Person) -> Bool { @place(person) == story(person).size }
 
-// What one night has given you so far.
-pub fn notes_on(journey: Journey) -> Notebook {
+// What one night has given you so far, for the edition in which it began.
+pub fn notes_on(journey: Journey, edition: Int = 0) -> Notebook {
+  claim result.edition == edition
   claim every person in passengers { result.place(person) == journey.record.place(person) }
   claim every connection: Connection {
     result.connections.has(connection) == any said in journey.record.said {
@@ -50,7 +53,7 @@ pub fn notes_on(journey: Journey) -> Notebook {
     if bookmark(journey, person) is some(mark) { bookmarks[person] = mark }
   }
 
-  Notebook { bookmarks, connections: outcome.connections(journey.record) }
+  Notebook { edition, bookmarks, connections: outcome.connections(journey.record) }
 }
 
 fn bookmark(journey: Journey, person: Person) -> Bookmark? {
@@ -64,17 +67,27 @@ fn bookmark(journey: Journey, person: Person) -> Bookmark? {
 
 // Of two bookmarks, it keeps the further, or else the earlier in its night, or else its own.
 pub fn Notebook.add(edit self, other: Notebook) {
-  claim every person: Person {
-    @place(person) == max(old @place(person), other.place(person))
+  // What was heard before you forgot everything never comes back.
+  claim if other.edition < old @edition { identical(self, old self) }
+  claim if other.edition > old @edition { self == other }
+
+  claim if other.edition == old @edition {
+    @edition == old @edition
+      and (every person: Person {
+        @place(person) == max(old @place(person), other.place(person))
+          and @bookmarks.get(person)
+            == better_of(old @bookmarks.get(person), other.bookmarks.get(person))
+      })
+      and every connection: Connection {
+        @connections.has(connection)
+          == (old @connections.has(connection) or other.connections.has(connection))
+      }
   }
 
-  claim every connection: Connection {
-    @connections.has(connection)
-      == (old @connections.has(connection) or other.connections.has(connection))
-  }
-
-  claim every person: Person {
-    @bookmarks.get(person) == better_of(old @bookmarks.get(person), other.bookmarks.get(person))
+  if other.edition < @edition { return }
+  if other.edition > @edition {
+    self = other
+    return
   }
 
   for person, mark in other.bookmarks {

@@ -72,3 +72,11 @@ test "over several abandoned nights, it has just what was heard out, and knows t
     expect seat_of(notebook, person).night() == night.rewound_to(since - 2500)
   }
 }
+
+test "a night from before you forgot everything adds nothing, whichever is added to which" {
+  (forgotten, fresh) =
+    (notes_on(replay(best_night, end_of_night)), notes_on(replay([], 6000), edition: 1))
+  var notebook = Notebook()
+  for notes in each([forgotten, fresh], [fresh, forgotten]) { notebook.add(notes) }
+  expect places(notebook) == [1, 0, 0, 0, 0] and notebook.connections.is_empty()
+}

@@ -22,3 +22,4 @@ p, li { margin: 0; max-width: none }
 .links li { display: grid; grid-template-columns: 1.4rem 1fr; margin-top: 6px }
 .links li::before { content: "·" / "" }
 .links .made::before { content: "♪" / ""; color: var(--brass) }
+.forget { margin-top: 24px }

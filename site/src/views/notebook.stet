@@ -1,5 +1,6 @@
 // The notebook: each story as far as you've ever heard it, and the connections between them.
 import icons { Icon }
+import widgets/dialog
 import ../game
 import ../memory
 import ../rules/cast { Person, passengers }
@@ -19,6 +20,21 @@ view NotebookDialog(on.close) {
   live finished = passengers.count(person => memory.notebook.is_finished(person))
   live made = Connection.all.count(it => memory.notebook.connections.has(it))
 
+  action ask_to_forget() {
+    skip if running
+
+    is_sure = await dialog.confirm(
+      "Forget everything?",
+      detail: "This empties your notebook and drops your night, in every tab. Your settings stay.",
+      accept: "Forget it all",
+      decline: "Keep it",
+      is_destructive: true,
+    )
+    if not is_sure { return }
+    memory.forget_everything()
+    await on.close()
+  }
+
   <Overlay title="Your notebook" on.close={on.close()}>
     <p class="counts">
       <span>"{@finished} of {passengers.size} stories finished"</span>
@@ -37,6 +53,10 @@ view NotebookDialog(on.close) {
         }
       }
     </ul>
+    <button class="forget" on.click={ask_to_forget()}>
+      <Icon name={icons.eraser}/>
+      "Forget everything"
+    </button>
   </Overlay>
 }
 

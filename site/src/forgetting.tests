@@ -1,0 +1,141 @@
+import test_tabs { BrowserTab, css, open_tab, wait }
+import ./driver { Silent, clock, noted, ride, ride_to_the_end, take_seat }
+import ./rules/nights { best_night }
+import ./sound/loudspeaker { Loudspeaker }
+
+with test_tabs, Loudspeaker = Silent {}
+
+fn forget(tab: BrowserTab) {
+  tab.click("Notebook")
+  tab.click("Forget everything")
+  tab.click("Forget it all")
+}
+
+// The welcome and the notebook, as this tab shows them.
+fn first_sight(tab: BrowserTab) -> (Text, List<Text>) {
+  welcome = tab.screen()
+  tab.click("Notebook")
+  notebook = tab.texts(css(".overlay"))
+  tab.click("Close")
+  (welcome, notebook)
+}
+
+fn is_as_new(tab: BrowserTab) -> Bool {
+  first_sight(tab) == first_sight(open_tab("/", browser: "new"))
+}
+
+fn ending_and_every_word(tab: BrowserTab) -> List<Text> {
+  ending = tab.texts(css(".ending"))
+  tab.click("Every word")
+  ending + tab.texts(css(".every-word p"))
+}
+
+test "a full notebook changes nothing in a night, and stays full until you agree to forget it" {
+  set_time_limit(240s)
+  full: (List<Int>, Int) = ([15, 15, 15, 15, 8], 7)
+  tab = ride_to_the_end(best_night)
+  tab.click("Notebook")
+  expect tab.texts(css(".counts span")) == ["5 of 5 stories finished", "7 of 7 connections made"]
+  tab.click("Close")
+  tab.click("Ride again")
+  ride(tab, [], until: 340_000)
+  stranger = open_tab("/", browser: "stranger")
+  stranger.set_frame_rate(5)
+  stranger.click("Take your seat")
+  ride(stranger, [], until: 340_000)
+  expect ending_and_every_word(tab) == ending_and_every_word(stranger) and noted(tab) == full
+
+  tab.click("Notebook")
+  tab.click("Forget everything")
+  tab.click("Keep it")
+  tab.click("Close")
+  expect noted(tab) == full and noted(open_tab("/")) == full
+
+  forget(tab)
+  expect is_as_new(tab)
+  tab.reload()
+  expect is_as_new(tab)
+}
+
+test "forgetting by keyboard, from the pause or the welcome, keeps only the settings" {
+  tab = take_seat()
+  wait(12s)
+  tab.press("m")
+  tab.press("p")
+  is_at_the_welcome = each(false, true)
+  if is_at_the_welcome { tab.reload() }
+  tab.press_in("Notebook", "enter")
+  tab.press_in("Forget everything", "enter")
+  tab.press("escape")
+  expect tab.count(css(".phrase")) == 3
+  tab.press("enter")
+  tab.press_in("Forget it all", "enter")
+  expect tab.count(css("dialog")) == 0 and not tab.is_visible("Back to your seat")
+  expect tab.is_focused("Take your seat")
+  expect noted(tab) == ([0, 0, 0, 0, 0], 0)
+  tab.reload()
+  expect tab.is_visible("Turn the sound on")
+
+  // What you hear afterward goes in as before.
+  tab.click("Take your seat")
+  wait(6s)
+  tab.press("p")
+  tab.reload()
+  expect noted(tab) == ([1, 0, 0, 0, 0], 0)
+  tab.click("Back to your seat")
+  expect clock(tab) == "6.0"
+}
+
+test "another tab drops its night too, riding or paused, and brings nothing back" {
+  other = take_seat()
+  wait(10s)
+  if each(false, true) { other.press("p") }
+  tab = open_tab("/")
+  forget(tab)
+  wait(10s)
+  expect is_as_new(other) and is_as_new(tab) and is_as_new(open_tab("/"))
+}
+
+// Has another tab forget everything, without this one being told.
+fn forget_unheard(tab: BrowserTab) {
+  elsewhere = open_tab("/", browser: "elsewhere")
+  forget(elsewhere)
+  for key in ["edgewise.notebook", "edgewise.night"] {
+    tab.store(:local, key, elsewhere.stored(:local, key), is_heard: false)
+  }
+}
+
+test "nor does one that was asleep, however it goes back to the forgotten night" {
+  tab = take_seat()
+  ride(tab, [7000], until: 12_000)
+  tab.press("p")
+  forget_unheard(tab)
+  steps = each<List<Text>>(
+    ["Ride on"],
+    ["Your timing", "Try again: Everyone gets it wrong the first time."],
+    ["Notebook", "Pick it up: The Green Piano"],
+  )
+  for step in steps { tab.click(step) }
+  wait(10s)
+  expect is_as_new(tab) and is_as_new(open_tab("/"))
+}
+
+test "but it can start a new one" {
+  tab = take_seat()
+  wait(12s)
+  tab.press("p")
+  forget_unheard(tab)
+  tab.click("Start over")
+  wait(6s)
+  expect clock(tab) == "6.0" and noted(open_tab("/")) == ([1, 0, 0, 0, 0], 0)
+}
+
+test "a save that crosses with the forgetting doesn't undo it" {
+  tab = take_seat()
+  wait(12s)
+  tab.press("p")
+  before = tab.stored_keys(:local).map(key => (key, tab.stored(:local, key)))
+  forget(tab)
+  for (key, text) in before { tab.store(:local, key, text) }
+  expect is_as_new(tab) and is_as_new(open_tab("/"))
+}
