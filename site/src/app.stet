@@ -16,6 +16,7 @@ import ./views/name_tags { NameTags }
 import ./views/pitch_line { PitchLine }
 import ./views/route_line { RouteLine }
 import ./views/thought { ThoughtBar }
+import ./views/trouble { UnsavedFlag }
 import ./views/welcome { PauseDialog, Welcome }
 
 const config = site.Config { base: "./" }
@@ -58,7 +59,8 @@ view TopBar() {
   live sound_label = if settings.is_muted { "Turn the sound on" } else { "Turn the sound off" }
 
   <header class="top">
-    <h1>"A Word In Edgewise"</h1>
+    <h1 class.sr-only={trouble.cannot_save}>"A Word In Edgewise"</h1>
+    if trouble.cannot_save { <UnsavedFlag/> }
     <RouteLine/>
     <div class="tools">
       <button

@@ -65,7 +65,10 @@ pub fn pause() {
   keep()
 }
 
-fn keep() { memory.keep(@journey, @edition) }
+fn keep() {
+  memory.keep(@journey, @edition)
+  settings.save_again_if_needed()
+}
 
 // A press counts at its event's time stamp, which may be well after the last frame.
 pub fn speak(time_stamp: F64) {
@@ -106,7 +109,8 @@ task pause_when_hidden {
   pause()
 }
 
-// Forgetting everything drops the night in every tab, since its words would get back in the notebook.
+// Forgetting everything drops the night in every tab, since its words would get back in the
+// notebook.
 task drop_forgotten_night {
   run while @phase != :boarding and @edition < memory.notebook.edition
 

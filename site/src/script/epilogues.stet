@@ -41,6 +41,5 @@ pub table lead(person: Person) -> Str {
   :teo           => "He won't compete, so change the subject his way before he gets off."
   :captain       => "She gets on at Brack. Leave her some room, or change the subject her way."
   :adair         => "She gets on at Tarn Junction, and likes to be answered."
-  :quiet or :you =>
-    "Turn the subject to her once Mr. Pomfret has finished, or while he's cut off. Then leave the silence alone."
+  :quiet or :you => "Turn the subject to her once Mr. Pomfret has finished, or while he's cut off. Then leave the silence alone."
 }

@@ -8,9 +8,11 @@ import ../rules/seat { Seat }
 import ../settings { Switches }
 import ./notebook { NotebookButton }
 import ./review { TimingButton }
+import ./trouble { Trouble }
 
 pub view Welcome() {
   <section class="welcome">
+    <Trouble/>
     <div class="pitch">
       <h2>"Four talkers, one quiet passenger, and you."</h2>
       <p>
@@ -44,7 +46,12 @@ view WayBack(seat: Seat) {
   live station = @night.train.last_left(@night.now)
 
   <div>
-    <button class="primary large" autofocus aria-describedby="last-left" on.click={game.return_to(seat)}>
+    <button
+      class="primary large"
+      autofocus
+      aria-describedby="last-left"
+      on.click={game.return_to(seat)}
+    >
       "Back to your seat"
     </button>
     <small id="last-left">
@@ -85,6 +92,7 @@ pub view PauseDialog() {
   >
     <div class="paused">
       <h2>"Held at a signal"</h2>
+      <Trouble/>
       <Readings/>
       <shortcuts.Sheet commands={commands.while_riding}/>
       <Switches/>
