@@ -53,6 +53,11 @@ button.large { height: auto; padding: 14px 30px; font: 700 1.25rem/1.2 var(--ser
 .switches { display: flex; flex-wrap: wrap; gap: 8px 28px; color: var(--dim) }
 dialog { background: var(--night); border-color: var(--line) }
 
+/* At the last station, the picture leaves room for the five stories. */
+@media (min-width: 701px) and (min-height: 521px) {
+  .arrived main > .compartment { max-height: max(240px, 100dvh - 450px) }
+}
+
 @media (max-width: 700px) {
   main { flex: 1; display: flex; flex-direction: column }
   .page { justify-content: start; padding-inline: 10px }

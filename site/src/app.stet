@@ -30,6 +30,7 @@ view Page() {
   <div
     class="page dark"
     class.riding={game.phase is :riding | :paused}
+    class.arrived={game.phase == :arrived}
     on.keydown={commands.press(event)}
   >
     <TopBar/>

@@ -1,6 +1,7 @@
-// Whether all that you need during the ride is on the screen at once.
+// Whether all that you need is on the screen at once.
 import test_tabs { BoundingBox, BrowserTab, css, open_tab, wait }
 import ../driver { Silent, caption, verdict }
+import ../rules/nights { best_night }
 import ../sound/loudspeaker { Loudspeaker }
 
 with test_tabs, Loudspeaker = Silent {}
@@ -121,4 +122,15 @@ test "so does the longest verdict" {
   ])
   expect verdict(tab).contains("Somebody's been talking about me.” She drew breath")
   expect misfits_on_any_screen(tab) == []
+}
+
+// One night has the longest hints, and the other has most of the summaries.
+test "at 1280 by 800 the ending's five stories show whole, and so do the faces" {
+  set_time_limit(480s)
+  tab = ride_until(360_000, each<List<Int>>([], best_night[..10]))
+  screen = BoundingBox { x: 0.0, y: 0.0, width: 1280.0, height: 800.0 }
+  boxes = tab.bounding_boxes(css(".top, .story"))
+  expect boxes.size == 6 and boxes.all(box => is_inside(box, screen))
+  picture = tab.bounding_box(css(".compartment"))
+  expect tab.bounding_boxes(css(".figure:not(.absent) .head")).all(it => is_inside(it, picture))
 }
