@@ -1,5 +1,5 @@
 // Whether all that you need is on the screen at once.
-import test_tabs { BoundingBox, BrowserTab, css, open_tab, wait }
+import test_tabs { BoundingBox, BrowserTab, css, open_blank_tab, open_tab, wait }
 import ../driver { Silent, caption, verdict }
 import ../rules/nights { best_night }
 import ../sound/loudspeaker { Loudspeaker }
@@ -133,4 +133,43 @@ test "at 1280 by 800 the ending's five stories show whole, and so do the faces" 
   expect boxes.size == 6 and boxes.all(box => is_inside(box, screen))
   picture = tab.bounding_box(css(".compartment"))
   expect tab.bounding_boxes(css(".figure:not(.absent) .head")).all(it => is_inside(it, picture))
+}
+
+test "the ride still fits every screen when the page says that it can't save" {
+  set_time_limit(480s)
+  tab = board()
+  tab.set_storage_full(true)
+  wait(7s)
+  expect tab.is_visible("Can't save") and misfits_on_any_screen(tab) == []
+}
+
+test "on a phone, a finger reaches the notebook, your timing and your seat, and the ride still fits" {
+  set_time_limit(480s)
+  (width, height) = each((360, 640), (568, 320), (740, 360))
+  screen = BoundingBox { x: 0.0, y: 0.0, width: F64(width), height: F64(height) }
+  tab = open_blank_tab()
+  tab.add_touch_screen()
+  tab.resize(width, height)
+  tab.visit("/")
+  tab.set_frame_rate(5)
+  tab.tap("Take your seat")
+  wait(26s)
+  tab.tap("Pause")
+  expect is_inside(tab.bounding_box("Ride on"), screen)
+  for step in ["Your timing", "Close", "Notebook", "Forget everything", "Keep it"] {
+    // Two taps at once in the same place would be ignored, as a double press.
+    wait(1s)
+    tab.tap(step)
+    expect not tab.overflows_horizontally(css("html, dialog"))
+    expect tab.bounding_boxes(css("dialog")).all(box => is_inside(box, screen))
+  }
+
+  // The notebook is scrolled to its end by now.
+  expect is_inside(tab.bounding_box("Close"), screen)
+  tab.reload()
+  expect tab.is_visible("Back to your seat") and not tab.overflows_horizontally(css("html"))
+  tab.tap("Notebook")
+  tab.tap("Pick it up: The Green Piano")
+  wait(4s)
+  expect misfits(tab, width, height) == []
 }

@@ -2,7 +2,7 @@
 h2 { margin: 0; font: 1.8rem/1.2 var(--serif) }
 .pitch p { max-width: 44rem; margin: 4px 0 0; color: var(--dim); font: 1.1rem/1.4 var(--serif) }
 .pitch em { position: relative; top: 0.15em; color: var(--brass) }
-.go { display: flex; flex-wrap: wrap; gap: 12px; align-items: start }
+.go { display: flex; flex-wrap: wrap; gap: 12px 20px; align-items: start }
 .go > div { flex: 1 1 auto; display: grid; gap: 8px; text-align: center }
 .go small { color: var(--dim) }
 .welcome > footer { grid-column: 1 / -1; display: flex; flex-wrap: wrap; gap: 12px; align-items: center; justify-content: space-between }
@@ -18,4 +18,5 @@ h2 { margin: 0; font: 1.8rem/1.2 var(--serif) }
 .paused footer > div { display: flex; flex: 1; gap: 10px }
 .paused footer > div:last-child { justify-content: end }
 
+@media (max-width: 1100px) { .go { flex-direction: column; align-items: stretch } }
 @media (max-width: 700px) { .welcome { grid-template-columns: 1fr } }

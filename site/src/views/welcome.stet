@@ -92,10 +92,10 @@ pub view PauseDialog() {
   >
     <div class="paused">
       <h2>"Held at a signal"</h2>
-      <Trouble/>
       <Readings/>
       <shortcuts.Sheet commands={commands.while_riding}/>
       <Switches/>
+      <Trouble/>
       <footer>
         <div>
           <NotebookButton/>
