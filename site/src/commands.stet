@@ -7,15 +7,17 @@ pub type Action = speak | pause | ride_on | mute
 
 const mute = Command { id: Action.mute, label: "Turn the sound off or on", keys: "m" }
 
-pub const while_riding: List<Command<Action>> = [
-  Command { id: Action.speak, label: "Speak", keys: "space" },
-  Command { id: Action.pause, label: "Pause", keys: "p" },
-  mute,
-]
+pub fn while_riding() -> List<Command<Action>> {
+  [
+    Command { id: Action.speak, label: "Speak", keys: "space" },
+    Command { id: Action.pause, label: "Pause", keys: "p" },
+    mute,
+  ]
+}
 
 fn available(phase: game.Phase) -> List<Command<Action>> {
   match phase {
-    :riding => while_riding
+    :riding => while_riding()
     :paused => [Command { id: Action.ride_on, label: "Ride on", keys: "p" }, mute]
     :boarding | :arrived => [mute]
   }

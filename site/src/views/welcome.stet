@@ -93,7 +93,7 @@ pub view PauseDialog() {
     <div class="paused">
       <h2>"Held at a signal"</h2>
       <Readings/>
-      <shortcuts.Sheet commands={commands.while_riding}/>
+      <shortcuts.Sheet commands={commands.while_riding()}/>
       <Switches/>
       <Trouble/>
       <footer>
