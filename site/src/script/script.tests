@@ -2,6 +2,7 @@
 import ../rules/cast { passengers }
 import ./asides { asides }
 import ./connections { Connection }
+import ./epilogues { epilogue, lead }
 import ./small_talk { small_talk }
 import ./stories { story }
 import ./thoughts { thoughts }
@@ -49,5 +50,13 @@ test "each connection is made by one aside, which one of its two people says" {
   for connection in Connection.all {
     speakers = asides.filter(aside => aside.connection == connection).map(aside => aside.speaker)
     expect speakers == [connection.one] or speakers == [connection.other]
+  }
+}
+
+test "the notebook's hints have no story's title, and none of its gists" {
+  hints = passengers.map(person => lead(person)).join(" ").lower_ascii()
+  for person in passengers {
+    telling = story(person).filter_map(phrase => phrase.gist) + [epilogue(person).title]
+    expect telling.filter(words => hints.contains(words.lower_ascii())) == []
   }
 }

@@ -67,6 +67,7 @@ test "an abandoned night stays in it, and can be picked up from a later one" {
 }
 
 test "after a silent night, it has one whole story and two to pick up" {
+  set_time_limit(120s)
   tab = ride_to_the_end([])
   expect noted(tab) == ([15, 0, 9, 6, 0], 2)
   tab.click("Notebook")
@@ -96,4 +97,26 @@ test "picking up The Letter gets it further, and the ending tells of that night 
   expect tab.is_visible("Connections made: 1 of 7")
   expect tab.attribute(css(".story.voice-captain .story-bar"), "aria-valuenow") == "6"
   expect noted(tab) == ([15, 0, 9, 12, 0], 2)
+}
+
+test "a click beside the notebook closes it alone, and one on its words closes nothing" {
+  set_time_limit(120s)
+  tab = take_seat()
+  wait(7s)
+  tab.press("p")
+  tab.click("Notebook")
+
+  // The notebook is wider than the pause that's under it.
+  tab.point_at(css(".counts"), 2.0, 2.0)
+  tab.pointer_down()
+  tab.pointer_up()
+  tab.press("p")
+  wait(1s)
+  expect tab.count(css("dialog")) == 2
+
+  tab.point_at(css(".overlay"), -100.0, 100.0)
+  tab.pointer_down()
+  tab.pointer_up()
+  wait(1s)
+  expect tab.count(css(".overlay")) == 0 and tab.is_visible("Ride on") and clock(tab) == "7.0"
 }
