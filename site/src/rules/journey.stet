@@ -191,6 +191,24 @@ pub fn Journey.advance_to(edit self, time: Int) {
   @mind.forget_if_stale(@now)
 }
 
+// Lets time pass until the brakes next go on.
+pub fn Journey.advance_to_next_station(edit self) {
+  claim if old @train.arrival is none {
+    @train.is_braking_after(old @train, @now)
+  } else {
+    identical(self, old self)
+  }
+
+  // You miss no station, and nothing that's said after it.
+  claim Int(@train.station()) <= Int(old @train.station()) + 1
+  claim @train.is_in_station(@now) and @speaking() is none
+
+  claim @now >= old @now and @follows_from(old self) and @has_heard_out(old self)
+
+  train = @train
+  while @train == train and @next_event() is some(at) { @move_on(at) }
+}
+
 // If someone's pitch is falling, you let them finish. At any other point you cut them off.
 pub fn Journey.speak(edit self) {
   spec is_falling = old @next is some(heard)

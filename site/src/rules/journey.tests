@@ -188,3 +188,40 @@ test "a night that gets well into the stories also ends, and going back restores
   again.advance_to(night.now)
   expect again == night
 }
+
+test "time can pass a station at a time, as far as the last" {
+  var night = replay([], 1000), stops = List<(Text, Int)>()
+  for _ in 0..5 {
+    night.advance_to_next_station()
+    stops.push((night.train.station().title, (night.now + 50) / 100))
+  }
+
+  expect stops == [
+    ("Brack", 547), ("Tarn Junction", 1300), ("Coldharbor", 2129), ("Skerry", 3295),
+    ("Skerry", 3295),
+  ]
+}
+
+test "a millisecond before the brakes, the next station is still that one" {
+  var braking = Journey()
+  for _ in 0..each(1..=4) { braking.advance_to_next_station() }
+  var night = replay([], braking.now - 1)
+  night.advance_to_next_station()
+  expect night == braking
+}
+
+test "going straight to the next station gives the night that sitting there would" (seed: u32) {
+  whole = drawn_night(seed)
+
+  // Just after a press, it may be waiting for a last word.
+  for time in [Int(seed) % whole.now] + whole.presses.map(press => press + 1) {
+    var skipped = whole.rewound_to(time), sat = copy skipped
+    skipped.advance_to_next_station()
+    station = sat.train.station()
+    if station == :skerry { continue }
+    while sat.now < skipped.now - 1 { sat.advance_to(min(sat.now + 250, skipped.now - 1)) }
+    expect sat.train.station() == station
+    sat.advance_to(skipped.now)
+    expect sat == skipped and Int(sat.train.station()) == Int(station) + 1
+  }
+}

@@ -22,6 +22,15 @@ pub fn Train.stop(edit self, now: Int) {
   }
 }
 
+// Whether this is the very moment that the brakes go on, at the end of the earlier train's leg.
+pub spec fn Train.is_braking_after(self, earlier: Train, now: Int) -> Bool {
+  if earlier.leg == 3 {
+    @arrival == now
+  } else {
+    @arrival is none and @leg == earlier.leg + 1 and @under_way == now + 7000
+  }
+}
+
 pub fn Train.is_in_station(self, now: Int) -> Bool { now < @under_way or @arrival is not none }
 
 pub fn Train.has_arrived(self, now: Int) -> Bool {
