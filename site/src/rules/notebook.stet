@@ -4,9 +4,9 @@ import ../script/asides { asides }
 import ../script/connections { Connection }
 import ../script/stories { story }
 import ./cast { Person, passengers }
+import ./doze { Doze, was_awake }
 import ./journey { Journey }
 import ./outcome
-import ./phrase { Phrase }
 import ./seat { Seat, is_last_thought, seat_before_last_thought }
 import ./transcript { may_follow }
 import ./utterance { Utterance }
@@ -15,11 +15,17 @@ import ./utterance { Utterance }
 pub data Bookmark { phrases: Int, reached_at: Int, seat: Seat }
 pub Bookmark is Json
 
-// A story is heard in order, so a count of its phrases says which they were. `edition` counts the
-// times that you've forgotten everything, by which a tab can tell that its own copy is out of date.
+// A phrase that you've only ever dozed through, though you've heard a later one.
+pub data Gap { teller: Person, place: Int }
+pub Gap is Json
+
+// A story is told in order, so you've heard every phrase up to its bookmark, apart from the gaps.
+// `edition` counts the times that you've forgotten everything, by which a tab can tell that its own
+// copy is out of date.
 pub type Notebook {
   pub readonly edition: Int,
   pub readonly bookmarks: Map<Person, Bookmark>,
+  pub readonly gaps: List<Gap> = [],
   pub readonly connections: List<Connection>,
 }
   claim every person, mark in @bookmarks { 1 <= mark.phrases <= story(person).size }
@@ -34,57 +40,74 @@ pub fn Notebook.new(edition: Int = 0) -> Notebook {
 
 pub fn Notebook.place(self, person: Person) -> Int { @bookmarks.get(person)?.phrases else 0 }
 
-pub fn Notebook.heard(self, person: Person) -> [Phrase] { story(person)[..@place(person)] }
+pub fn Notebook.has_phrase(self, person: Person, place: Int) -> Bool {
+  place < @place(person) and not @gaps.has(Gap { teller: person, place })
+}
 
-pub fn Notebook.is_finished(self, person: Person) -> Bool { @place(person) == story(person).size }
+pub fn Notebook.is_finished(self, person: Person) -> Bool {
+  claim result == every place in 0..story(person).size { @has_phrase(person, place) }
+
+  for place in 0..story(person).size {
+    if not @has_phrase(person, place) { return false }
+  }
+
+  true
+}
 
 // What one night has given you so far, for the edition in which it began.
-pub fn notes_on(journey: Journey, edition: Int = 0) -> Notebook {
+pub fn notes_on(journey: Journey, dozes: [Doze] = [], edition: Int = 0) -> Notebook {
   claim result.edition == edition
-  claim every person in passengers { result.place(person) == journey.record.place(person) }
+  claim if dozes.is_empty() {
+    every person in passengers { result.place(person) == journey.record.place(person) }
+  }
 
-  // A phrase is in just when it was said to its end, so nothing cut off or still to come is.
+  // A phrase is in just when you were awake as it was said to its end, so nothing is that was cut
+  // off, dozed through or still to come.
   claim every person in passengers {
     every place in 0..story(person).size {
-      (place < result.place(person)) == was_heard_out(journey.record.said, person, place)
+      result.has_phrase(person, place) == was_heard_out(journey.record.said, dozes, person, place)
     }
   }
 
-  claim every person, mark in result.bookmarks { marks_the_last_phrase(mark, journey, person) }
+  claim every person, mark in result.bookmarks {
+    marks_the_last_phrase(mark, journey, dozes, person)
+  }
+
   claim every connection: Connection {
     result.connections.has(connection) == any said in journey.record.said {
       not said.is_cut
+        and not was_dozed_through(said, dozes)
         and said.line.part is :aside(number)
         and asides[number].connection == connection
     }
   }
 
-  var bookmarks = Map<Person, Bookmark>()
-  for at, person in passengers {
-    invariant every teller, mark in bookmarks { marks_the_last_phrase(mark, journey, teller) }
-    invariant every teller in passengers[..at] {
-      bookmarks.has(teller) == (journey.record.place(teller) > 0)
+  heard = journey.record.said.filter(it => was_awake(dozes, it.end))
+  var bookmarks = Map<Person, Bookmark>(), gaps = List<Gap>()
+  for person in passengers {
+    mark = bookmark(journey, dozes, person) else continue
+    for place in 0..mark.phrases {
+      if heard.any(it => it.advances(person) and it.line.part == :story(place)) { continue }
+      gaps.push(Gap { teller: person, place })
     }
 
-    if bookmark(journey, person) is some(mark) { bookmarks[person] = mark }
+    bookmarks[person] = mark
   }
 
   prove every person: Person { is_heard_in_order(journey.record.said, person) } by {
     heard_in_order(journey.record.said, person)
   }
 
-  Notebook { edition, bookmarks, connections: outcome.connections(journey.record) }
+  Notebook { edition, bookmarks, gaps, connections: heard.filter_map(outcome.connection_made) }
 }
 
-fn bookmark(journey: Journey, person: Person) -> Bookmark? {
-  claim (result is none) == (journey.record.place(person) == 0)
-  claim if result is some(mark) { marks_the_last_phrase(mark, journey, person) }
-
-  last = try journey.record.said.last_where(it => it.advances(person))
+fn bookmark(journey: Journey, dozes: [Doze], person: Person) -> Bookmark? {
+  last = try journey.record.said.last_where(it => it.advances(person) and was_awake(dozes, it.end))
+  :story(place) = last.line.part else panic("only a phrase of a story advances it")
   Bookmark {
-    phrases: journey.record.place(person),
+    phrases: place + 1,
     reached_at: last.end,
-    seat: seat_before_last_thought(journey, last.end),
+    seat: seat_before_last_thought(journey, dozes, last.end),
   }
 }
 
@@ -101,6 +124,12 @@ pub fn Notebook.add(edit self, other: Notebook) {
           and @bookmarks.get(person)
             == better_of(old @bookmarks.get(person), other.bookmarks.get(person))
       })
+      and (every person: Person {
+        every place: Int {
+          @has_phrase(person, place)
+            == (old @has_phrase(person, place) or other.has_phrase(person, place))
+        }
+      })
       and every connection: Connection {
         @connections.has(connection)
           == (old @connections.has(connection) or other.connections.has(connection))
@@ -112,6 +141,11 @@ pub fn Notebook.add(edit self, other: Notebook) {
     self = other
     return
   }
+
+  // A gap stays unless the other fills it. Of the other's, only those past our bookmark are new.
+  mine = @gaps.filter(gap => not other.has_phrase(gap.teller, gap.place))
+  theirs = other.gaps.filter(gap => gap.place >= @place(gap.teller))
+  @gaps = mine + theirs
 
   for person, mark in other.bookmarks {
     if @bookmarks.get(person) is some(kept) and not mark.beats(kept) { continue }
@@ -137,26 +171,47 @@ pub spec fn better_of(kept: Bookmark?, offered: Bookmark?) -> Bookmark? {
   if mine.reached_at <= theirs.reached_at { kept } else { offered }
 }
 
-pub spec fn was_heard_out(past: [Utterance], person: Person, place: Int) -> Bool {
+pub spec fn was_dozed_through(said: Utterance, dozes: [Doze]) -> Bool {
+  any doze in dozes { doze.from < said.end <= doze.until }
+}
+
+pub spec fn was_heard_out(past: [Utterance], dozes: [Doze], person: Person, place: Int) -> Bool {
   any said in past {
-    not said.is_cut and said.line.speaker == person and said.line.part == :story(place)
+    not said.is_cut
+      and not was_dozed_through(said, dozes)
+      and said.line.speaker == person
+      and said.line.part == :story(place)
   }
 }
 
-// It has how far the story got and when. Its seat is 2.5 seconds before the last thought that had
-// come by then, with the presses before that and no others.
-pub spec fn marks_the_last_phrase(mark: Bookmark, journey: Journey, person: Person) -> Bool {
-  mark.phrases == journey.record.place(person)
-    and mark.phrases >= 1
-    and journey.record.said.last_where(it => it.advances(person))?.end == mark.reached_at
+// It has the furthest phrase that you heard, and when. Its seat is 2.5 seconds before the last
+// thought that had come by then, with the presses before that and no others.
+pub spec fn marks_the_last_phrase(
+  mark: Bookmark,
+  journey: Journey,
+  dozes: [Doze],
+  person: Person,
+) -> Bool {
+  past = journey.record.said
+  mark.phrases >= 1
+    and (any said in past {
+      said.advances(person)
+        and said.line.part == :story(mark.phrases - 1)
+        and said.end == mark.reached_at
+        and not was_dozed_through(said, dozes)
+    })
+    and (every place in mark.phrases..story(person).size {
+      not was_heard_out(past, dozes, person, place)
+    })
     and is_last_thought(journey.mind, mark.seat.at + 2500, mark.reached_at)
     and mark.seat.presses == journey.presses.filter(press => press < mark.seat.at)
+    and mark.seat.keeps_the_dozes(dozes)
 }
 
 spec fn is_heard_in_order(past: [Utterance], person: Person) -> Bool {
   count = past.count(it => it.advances(person))
   count <= story(person).size and every place in 0..story(person).size {
-    (place < count) == was_heard_out(past, person, place)
+    (place < count) == was_heard_out(past, [], person, place)
   }
 }
 

@@ -1,5 +1,8 @@
+import random
+import ./doze { dozes_before }
 import ./journey { replay }
 import ./nights { best_night, drawn_night, end_of_night }
+import ./phrase { Phrase }
 
 fn notebook_of(nights: [Journey]) -> Notebook {
   var notebook = Notebook()
@@ -9,6 +12,15 @@ fn notebook_of(nights: [Journey]) -> Notebook {
 
 fn places(notebook: Notebook) -> List<Int> { passengers.map(person => notebook.place(person)) }
 
+fn phrases(notebook: Notebook, person: Person) -> List<Phrase> {
+  var found = List<Phrase>()
+  for place, phrase in story(person) {
+    if notebook.has_phrase(person, place) { found.push(phrase) }
+  }
+
+  found
+}
+
 fn seat_of(notebook: Notebook, person: Person) -> Seat {
   notebook.bookmarks.get(person)?.seat else panic("that story wasn't begun")
 }
@@ -16,7 +28,7 @@ fn seat_of(notebook: Notebook, person: Person) -> Seat {
 test "a phrase goes in as its last word ends, and one that's cut off doesn't" {
   expect places(notes_on(replay([], 5586))) == [0, 0, 0, 0, 0]
   expect places(notes_on(replay([], 5587))) == [1, 0, 0, 0, 0]
-  expect notes_on(replay([7000], 12_000)).heard(:pomfret).map(it => it.text)
+  expect phrases(notes_on(replay([7000], 12_000)), :pomfret).map(it => it.text)
     == ["All my life I have travelled in pianos,"]
 }
 
@@ -60,8 +72,8 @@ test "over several abandoned nights, it has just what was heard out, and knows t
   }
 
   for person in passengers {
-    expect notebook.heard(person) == story(person).filter(it => texts.has((person, it.text)))
-    last = notebook.heard(person).last() else continue
+    expect phrases(notebook, person) == story(person).filter(it => texts.has((person, it.text)))
+    last = phrases(notebook, person).last() else continue
     earliest = heard
         .filter(it => it.speaker() == person and it.line.phrase == last)
         .min_by(it => it.end)
@@ -79,4 +91,72 @@ test "a night from before you forgot everything adds nothing, whichever is added
   var notebook = Notebook()
   for notes in each([forgotten, fresh], [fresh, forgotten]) { notebook.add(notes) }
   expect places(notebook) == [1, 0, 0, 0, 0] and notebook.connections.is_empty()
+}
+
+test "the phrase that you doze off in stays out, unless it had just ended" {
+  (from, heard) = each((5586, 0), (5587, 1))
+  notes = notes_on(replay([], 50_000), dozes: [Doze { from, until: 50_000 }])
+  expect places(notes) == [heard, 0, 0, 0, 0] and notes.gaps.is_empty()
+}
+
+test "a story whose end you heard isn't finished until another night fills its gap" {
+  dozed = notes_on(replay([], end_of_night), dozes: [Doze { from: 6000, until: 20_000 }])
+  expect phrases(dozed, :pomfret) == story(:pomfret)[..1] + story(:pomfret)[3..]
+  expect not dozed.is_finished(:pomfret)
+
+  opening = notes_on(replay([], 12_000))
+  var notebook = Notebook()
+  for notes in each([dozed, opening], [opening, dozed]) { notebook.add(notes) }
+  expect notebook.is_finished(:pomfret) and notebook.gaps.is_empty()
+}
+
+// Rides a night a moment at a time, now and then dozing, and collects what ends while you're awake.
+fn ride_and_doze(seed: u32, edit heard: List<Utterance>) -> (Journey, List<Doze>) {
+  presses = drawn_night(seed).presses
+  var rng = random.new(seed), night = Journey(), dozes = List<Doze>()
+  while not night.is_over() {
+    (from, said) = (night.now, night.record.said.size)
+    if rng.below(80) == 0 {
+      night.advance_to_next_station()
+      dozes.push(Doze { from, until: night.now })
+      continue
+    }
+
+    night.advance_to(min(from + 1000, presses.first_where(it => it > from) else end_of_night))
+    if presses.has(night.now) { night.speak() }
+    heard.extend(night.record.said[said..].filter(it => not it.is_cut))
+  }
+
+  (night, dozes)
+}
+
+test "over several nights with dozes, it has just what you were awake for, however you go back" (
+  seeds: [u32; 3],
+) {
+  var notebook = Notebook(), heard = List<Utterance>()
+  for seed in seeds {
+    (night, dozes) = ride_and_doze(seed, edit heard)
+    notebook.add(notes_on(night, dozes: dozes))
+    time = Int(seed) % night.now
+    notebook.add(notes_on(night.rewound_to(time), dozes: dozes_before(dozes, time)))
+    for _, mark in copy notebook.bookmarks {
+      notebook.add(notes_on(mark.seat.night(), dozes: mark.seat.dozes))
+    }
+  }
+
+  texts = Set.of(heard.map(it => (it.speaker(), it.line.phrase.text)))
+  for aside in asides {
+    connection = aside.connection else continue
+    expect notebook.connections.has(connection) == texts.has((aside.speaker, aside.phrase.text))
+  }
+
+  for person in passengers {
+    expect phrases(notebook, person) == story(person).filter(it => texts.has((person, it.text)))
+    last = phrases(notebook, person).last() else continue
+    expect notebook.bookmarks.get(person)?.reached_at
+      == heard
+        .filter(it => it.speaker() == person and it.line.phrase == last)
+        .map(it => it.end)
+        .min()
+  }
 }

@@ -4,6 +4,7 @@ import ../script/connections { Connection }
 import ../script/stories { story }
 import ./cast { Person, passengers }
 import ./transcript { Transcript }
+import ./utterance { Utterance }
 
 // A story that broke off has the last thing that it told, if any. A question tells nothing.
 pub type Fate = finished | broken_off(last_words: Text?) | untold
@@ -75,8 +76,10 @@ pub const possible_connections = Connection.all.size
 
 // What the passengers found out from each other, in the order that they did.
 pub fn connections(record: Transcript) -> List<Connection> {
-  record.said.filter_map(said => {
-    :aside(number) = said.line.part else return none
-    if said.is_cut { none } else { asides[number].connection }
-  })
+  record.said.filter_map(connection_made)
+}
+
+pub fn connection_made(said: Utterance) -> Connection? {
+  :aside(number) = said.line.part else return none
+  if said.is_cut { none } else { asides[number].connection }
 }

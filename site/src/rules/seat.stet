@@ -1,27 +1,35 @@
 // A moment in a night, small enough to keep. Nothing is random, so the presses give back the rest.
+// The dozes say which of that you didn't hear.
 import json { Json }
+import ./doze { Doze, dozes_before, was_awake }
 import ./journey { Journey, replay }
 import ./mind { Mind }
 
 // Going back to a thought gives you this long to find your bearings.
 pub const run_up = 2500
 
-pub data Seat { presses: List<Int>, at: Int }
+pub data Seat { presses: List<Int>, at: Int, dozes: List<Doze> = [] }
 pub Seat is Json
 
 pub fn Seat.night(self) -> Journey { replay(@presses, @at) }
 
 // Just before the last thought that had come by that time, with only the presses before then.
-pub fn seat_before_last_thought(journey: Journey, by_time: Int) -> Seat {
+pub fn seat_before_last_thought(journey: Journey, dozes: [Doze], by_time: Int) -> Seat {
   claim is_last_thought(journey.mind, result.at + 2500, by_time)
   claim result.presses == journey.presses.filter(press => press < result.at)
+  claim result.keeps_the_dozes(dozes)
 
   var times = journey.mind.spent.map(gone => gone.since)
   if journey.mind.held is some(held) { times.push(held.since) }
   since = times.filter(time => time <= by_time).max()
     else panic("a thought comes as the night's first phrase ends")
   at = since - run_up
-  Seat { presses: journey.presses.filter(press => press < at), at }
+  Seat { presses: journey.presses.filter(press => press < at), at, dozes: dozes_before(dozes, at) }
+}
+
+// Up to this seat you were asleep just when you had been, and after it you're awake.
+pub spec fn Seat.keeps_the_dozes(self, dozes: [Doze]) -> Bool {
+  every time: Int { was_awake(@dozes, time) == (time > @at or was_awake(dozes, time)) }
 }
 
 // Whether a thought came at `since`, and no later one had by `by_time`.

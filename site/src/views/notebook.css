@@ -17,7 +17,7 @@ p, li { margin: 0; max-width: none }
 .entry.finished { border: 1px solid var(--voice); background: var(--panel) }
 .entry small { color: var(--voice); font-size: 0.72rem; font-weight: 600; letter-spacing: 0.07em; text-transform: uppercase }
 .entry p, .links li { font: 1.05rem/1.45 var(--serif) }
-.entry .lead, .links .missing { color: var(--dim); font-style: italic }
+.entry .lead, .entry .gap, .links .missing { color: var(--dim); font-style: italic }
 
 .links li { display: grid; grid-template-columns: 1.4rem 1fr; margin-top: 6px }
 .links li::before { content: "·" / "" }

@@ -6,6 +6,7 @@ import ../memory
 import ../rules/cast { Person, passengers }
 import ../script/connections { Connection, finding }
 import ../script/epilogues { epilogue, lead }
+import ../script/stories { story }
 import ./overlay { Overlay }
 
 // The notebook lies over whatever has its button, and goes when that does.
@@ -69,8 +70,12 @@ view Entry(person: Person) {
       title = epilogue(person).title
       <h3>{title}</h3>
       <p>
-        for place, phrase in memory.notebook.heard(person) key place {
-          <span class="phrase">"{phrase.text} "</span>
+        for place, phrase in story(person)[..mark.phrases] key place {
+          if memory.notebook.has_phrase(person, place) {
+            <span class="phrase">"{phrase.text} "</span>
+          } else if place == 0 or memory.notebook.has_phrase(person, place - 1) {
+            <span class="gap">"(you dozed) "</span>
+          }
         }
       </p>
       if not @is_finished {
