@@ -3,14 +3,16 @@ import widgets/shortcuts { Command, Listener }
 import ./game
 import ./settings
 
-pub type Action = speak | pause | ride_on | mute
+pub type Action = speak | pause | ride_on | doze | mute
 
+const doze = Command { id: Action.doze, label: "Doze until the next station", keys: "d" }
 const mute = Command { id: Action.mute, label: "Turn the sound off or on", keys: "m" }
 
 pub fn while_riding() -> List<Command<Action>> {
   [
     Command { id: Action.speak, label: "Speak", keys: "space" },
     Command { id: Action.pause, label: "Pause", keys: "p" },
+    doze,
     mute,
   ]
 }
@@ -18,7 +20,7 @@ pub fn while_riding() -> List<Command<Action>> {
 fn available(phase: game.Phase) -> List<Command<Action>> {
   match phase {
     :riding => while_riding()
-    :paused => [Command { id: Action.ride_on, label: "Ride on", keys: "p" }, mute]
+    :paused => [Command { id: Action.ride_on, label: "Ride on", keys: "p" }, doze, mute]
     :boarding | :arrived => [mute]
   }
 }
@@ -38,6 +40,7 @@ fn obey(event: KeyEvent, commands: [Command<Action>]) {
     :speak => game.speak(event.time_stamp)
     :pause => game.pause()
     :ride_on => game.ride_on()
+    :doze => game.doze(event.time_stamp)
     :mute => settings.toggle_sound()
   }
 }

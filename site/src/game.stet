@@ -1,5 +1,6 @@
 // The page's state: the journey, and the clock that drives it.
 import ./memory
+import ./rules/doze { Doze, doze_off, dozes_before }
 import ./rules/journey { Journey }
 import ./rules/melody { Melody }
 import ./rules/mind { Spent }
@@ -19,6 +20,7 @@ const keep_every = 500
 
 pub var phase = Phase.boarding
 pub var journey = Journey()
+pub var dozes: List<Doze> = []
 
 // The notebook's edition when this night began.
 var edition = 0
@@ -30,9 +32,11 @@ var read_at: F64? = none
 pub live now = @journey.now
 pub live speaking: Utterance? = @journey.speaking()
 pub live melody: Melody? = @speaking.map(said => Melody(said))
+pub live can_doze = @phase is :riding | :paused and @journey.train.arrival is none
 
 pub fn board() {
   @journey = Journey()
+  @dozes = []
   @edition = memory.latest_edition()
   ride_on()
 }
@@ -40,11 +44,13 @@ pub fn board() {
 // Puts the night back to just before you had this thought.
 pub fn go_back_to(thought: Spent) {
   @journey = @journey.rewound_to(thought.since - run_up)
+  @dozes = dozes_before(@dozes, @journey.now)
   ride_on()
 }
 
 pub fn return_to(seat: Seat) {
   @journey = seat.night()
+  @dozes = seat.dozes
   @edition = memory.notebook.edition
   ride_on()
 }
@@ -66,7 +72,7 @@ pub fn pause() {
 }
 
 fn keep() {
-  memory.keep(@journey, @edition)
+  memory.keep(@journey, @dozes, @edition)
   settings.save_again_if_needed()
 }
 
@@ -76,6 +82,16 @@ pub fn speak(time_stamp: F64) {
   catch_up(time_stamp)
   @journey.speak()
   keep()
+}
+
+// You've heard whatever ended between the last frame and the press.
+pub fn doze(time_stamp: F64) {
+  if not @can_doze { return }
+  shown = @journey.train.station()
+  if @phase == :riding { catch_up(time_stamp) }
+  @dozes.push(doze_off(edit @journey, shown))
+  ride_on()
+  @read_at = time_stamp
 }
 
 fn catch_up(time_stamp: F64) {
@@ -116,5 +132,6 @@ task drop_forgotten_night {
 
   Loudspeaker.hush()
   @journey = Journey()
+  @dozes = []
   @phase = :boarding
 }

@@ -1,6 +1,7 @@
 // What outlasts a night, kept in this browser.
 import json { Json }
 import storage
+import ./rules/doze { Doze }
 import ./rules/journey { Journey }
 import ./rules/notebook { Notebook, notes_on }
 import ./rules/seat { Seat }
@@ -41,11 +42,12 @@ pub fn latest_edition() -> Int {
   max(@saved_notebook.value.edition, @notebook.edition)
 }
 
-pub fn keep(journey: Journey, edition: Int) {
-  @notebook.add(notes_on(journey, edition: edition))
+pub fn keep(journey: Journey, dozes: [Doze], edition: Int) {
+  @notebook.add(notes_on(journey, dozes: dozes, edition: edition))
   save_notebook()
   if edition < @notebook.edition { return }
-  @saved_night.set(LastNight { edition, seat: Seat { presses: journey.presses, at: journey.now } })
+  latest = Seat { presses: journey.presses, at: journey.now, dozes }
+  @saved_night.set(LastNight { edition, seat: latest })
 }
 
 pub fn forget_everything() {

@@ -103,6 +103,9 @@ pub view PauseDialog() {
         </div>
         <div>
           <button on.click={game.board()}>"Start over"</button>
+          <button disabled={not game.can_doze} on.click={game.doze(event.time_stamp)}>
+            "Doze"
+          </button>
           <button class="primary" autofocus on.click={game.ride_on()}>"Ride on"</button>
         </div>
       </footer>
