@@ -29,7 +29,7 @@ pub view Timing() {
     for spent in game.journey.mind.spent key spent.id {
       <li>
         <q class.unsaid={spent.ending != :said}>{thoughts[spent.id].text}</q>
-        <Verdict spent={spent} is_quoted={true}/>
+        <Verdict spent={spent} is_in_review={true}/>
         <button aria-label="Try again: {thoughts[spent.id].text}" on.click={game.go_back_to(spent)}>
           <Icon name={icons.rotate_ccw}/>
           "Try again"

@@ -1,5 +1,5 @@
 import test_tabs { BrowserTab, css, open_tab, wait }
-import ../driver { Silent }
+import ../driver { Silent, ride, take_seat, verdict }
 import ../sound/loudspeaker { Loudspeaker }
 
 with test_tabs, Loudspeaker = Silent {}
@@ -56,4 +56,60 @@ test "the log is there and empty before you board, and has the last station befo
   expect tab.texts(css("[role=log]")) == ["Skerry. All change."]
   wait(5s)
   expect tab.texts(css("[role=log]")) == [""] and tab.count(css(".ending")) == 1
+}
+
+// All that could be announced now, in the page's order.
+fn live_texts(tab: BrowserTab) -> List<Text> {
+  tab.texts(css("[role=log], [role=status], [role=alert], [aria-live]"))
+    .filter(it => not it.is_empty())
+}
+
+test "after a doze it's given the station, and not what became of a thought meanwhile" {
+  tab = take_seat()
+  wait(4s)
+  if each(false, true) { tab.press("p") }
+  tab.press("d")
+  expect live_texts(tab) == ["Brack, 00:15. Captain Ruane gets on."]
+  expect verdict(tab) == "It went stale. You never said “You get what you pay for.”"
+  wait(7400ms)
+  expect live_texts(tab) == []
+
+  // What happens once you're awake is given as usual.
+  wait(10s)
+  expect tab.count(css("[role=status] .thought")) == 1
+  tab.press("space")
+  wait(1s)
+  expect tab.has_text(css("[role=status]"), "It followed “")
+}
+
+test "nor is it given that afterward, when you come back to your seat or go back into the doze" {
+  tab = take_seat()
+  wait(4s)
+  tab.press("d")
+  tab.press("p")
+  if each(false, true) {
+    tab.reload()
+    tab.click("Back to your seat")
+  } else {
+    tab.click("Your timing")
+    tab.click("Try again: You get what you pay for.")
+  }
+
+  expect verdict(tab).starts_with("It went stale.") and tab.texts(css("[role=status]")) == [""]
+}
+
+test "it's given the thought that you wake with, but not the dozed phrase that a remark follows" {
+  tab = take_seat()
+  wait(1s)
+  tab.press("d")
+  tab.press("d")
+  expect live_texts(tab)[0] == "Tarn Junction, 02:05. Mrs. Adair gets on."
+  expect tab.texts(css("[role=status] q")) == ["There's a song in that somewhere."]
+  dozed_through = tab.texts(css(".before .words"))[0]
+  ride(tab, [137_100], from: 130_000, until: 137_500)
+  expect tab.has_text(css("[role=status]"), "It followed something that you dozed through.")
+  expect not live_texts(tab).any(it => it.contains(dozed_through))
+  tab.press("p")
+  tab.click("Your timing")
+  expect tab.texts(css(".moments .verdict span")).last() == "It followed “{dozed_through}”"
 }

@@ -2,6 +2,7 @@
 import ../game
 import ../rules/caption { as_heard }
 import ../rules/cast { Person }
+import ../rules/doze { was_awake }
 import ../rules/lines { has_story_left }
 import ../rules/mind { Held, Spent }
 import ../rules/thwarted { was_thwarted }
@@ -12,16 +13,22 @@ pub view ThoughtBar() {
   live held = game.journey.mind.held
   live last: Spent? = game.journey.mind.spent.last()
 
+  // A verdict from before you woke still shows, but outside the status, so that it isn't announced.
+  live is_old_news = @held is none
+    and @last is some(spent)
+    and game.dozes.any(doze => spent.until <= doze.until)
+
   <section class="thought-bar" aria-label="Your thought">
-    <div class="mind" role="status">
+    <div class={if @is_old_news { "sr-only" } else { "mind" }} role="status">
       if @held is some(held) {
         <HeldThought held={held} key={held.id}/>
       } else if @last is some(spent) {
-        <Verdict spent={spent}/>
+        if not @is_old_news { <Verdict spent={spent}/> }
       } else {
         <p class="verdict">"Nothing comes to mind yet. Listen."</p>
       }
     </div>
+    if @is_old_news and @last is some(spent) { <div class="mind"><Verdict spent={spent}/></div> }
     <SpeakButton/>
   </section>
 }
@@ -51,15 +58,22 @@ view Prospect(person: Person) {
   if not has_story_left(game.journey.record, person) { ", whose story is told" }
 }
 
-// How a thought was taken, and after which words. `is_quoted` is whether its own are beside this.
-pub view Verdict(spent: Spent, is_quoted: Bool = false) {
+// How a thought was taken, and after which words. The review has the thought's own words beside
+// this, and tells of the whole night, including what you dozed through.
+pub view Verdict(spent: Spent, is_in_review: Bool = false) {
   live remark = game.journey.remark_of(spent.id)
   live needs_advice = was_thwarted(game.journey, spent.id)
 
   <p class="verdict">
     if @remark is some((reading, heard)) {
       <strong class={tone(reading)}>"{describe(reading)} "</strong>
-      <span>"It followed “{as_heard(heard)}”"</span>
+      <span>
+        if is_in_review or was_awake(game.dozes, heard.end) {
+          "It followed “{as_heard(heard)}”"
+        } else {
+          "It followed something that you dozed through."
+        }
+      </span>
       if @needs_advice {
         <span class="advice">
           " She drew breath, but Mr. Pomfret got in first. "
@@ -71,7 +85,7 @@ pub view Verdict(spent: Spent, is_quoted: Bool = false) {
         if spent.ending == :stale { "It went stale. " } else { "The train got in first. " }
       </strong>
       <span>
-        if is_quoted { "You never said it." } else { "You never said “{thoughts[spent.id].text}”" }
+        if is_in_review { "You never said it." } else { "You never said “{thoughts[spent.id].text}”" }
       </span>
     }
   </p>
