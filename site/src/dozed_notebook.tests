@@ -1,0 +1,102 @@
+// What the notebook makes of a doze.
+import test_tabs { BrowserTab, css, open_tab, wait }
+import ./driver { Silent, clock, noted, take_seat }
+import ./script/stories { story }
+import ./sound/loudspeaker { Loudspeaker }
+
+with test_tabs, Loudspeaker = Silent {}
+
+fn doze_after(time: Duration) -> BrowserTab {
+  tab = take_seat(frame_rate: 5)
+  wait(time)
+  tab.press("d")
+  tab
+}
+
+fn green_piano(tab: BrowserTab) -> List<Text> {
+  tab.click("Notebook")
+  parts = tab.texts(css(".entry.voice-pomfret p span"))
+  tab.click("Close")
+  parts
+}
+
+test "a night dozed through adds nothing, even when you come back to its ending" {
+  tab = doze_after(4s)
+  for _ in 0..3 { tab.press("d") }
+  wait(4s)
+  expect tab.is_visible("Connections made: 2 of 7") and noted(tab) == ([0, 0, 0, 0, 0], 0)
+  tab.reload()
+  tab.click("Back to your seat")
+  expect tab.is_visible("Connections made: 2 of 7") and noted(tab) == ([0, 0, 0, 0, 0], 0)
+
+  // The next night begins awake.
+  tab.click("Ride again")
+  wait(6s)
+  expect noted(open_tab("/")) == ([1, 0, 0, 0, 0], 0)
+}
+
+test "what you hear on waking goes in after a gap, which Pick it up doesn't fill" {
+  set_time_limit(120s)
+  tab = doze_after(6s)
+  wait(15s)
+  tab.press("p")
+  told = story(:pomfret).map(it => it.text)
+  expect green_piano(tab) == [told[0], "(you dozed)", told[3]]
+  tab.reload()
+  tab.click("Notebook")
+  tab.click("Pick it up: The Green Piano")
+  expect clock(tab) == "62.8"
+  tab.press("p")
+  expect green_piano(tab) == [told[0], "(you dozed)", told[3]]
+}
+
+test "Try again adds only what you then stay awake for" {
+  tab = doze_after(4s)
+  tab.press("p")
+  tab.click("Your timing")
+  (thought, heard) =
+    each(("Everyone gets it wrong the first time.", 3), ("You get what you pay for.", 0))
+  tab.click("Try again: {thought}")
+  expect noted(open_tab("/")) == ([0, 0, 0, 0, 0], 0)
+  wait(9s)
+  expect noted(open_tab("/")) == ([heard, 0, 0, 0, 0], 0)
+}
+
+test "a tab that's awake fills the gap that another leaves, while both ride" {
+  tab = doze_after(4s)
+  wait(16s)
+  awake = take_seat(frame_rate: 5)
+  wait(6s)
+  tab.press("p")
+  told = story(:pomfret).map(it => it.text)
+  expect green_piano(tab)[..3] == [told[0], "(you dozed)", told[3]]
+  wait(6s)
+  awake.press("p")
+  expect green_piano(tab)[..4] == told[..4] and tab.count(css(".gap")) == 0
+}
+
+test "a story with a gap isn't counted as finished, though you heard its end" {
+  set_time_limit(120s)
+  tab = doze_after(4s)
+  wait(280s)
+  expect tab.count(css(".story.voice-pomfret.finished")) == 1
+  expect green_piano(tab) == ["(you dozed)"] + story(:pomfret)[3..].map(it => it.text)
+  tab.click("Notebook")
+  expect tab.texts(css(".counts span"))[0] == "0 of 5 stories finished"
+  expect tab.is_visible("Pick it up: The Green Piano")
+}
+
+test "what was saved before there was dozing still opens, with no gaps" {
+  tab = open_tab("/")
+  mark = `{"phrases":3,"reached_at":11743,"seat":{"presses":[],"at":3087}}`
+  tab.store(
+    :local,
+    "edgewise.notebook",
+    `{"edition":0,"bookmarks":[["pomfret",` + mark + `]],"connections":["sour_note"]}`,
+  )
+  tab.store(:local, "edgewise.night", `{"edition":0,"seat":{"presses":[],"at":12000}}`)
+  tab.reload()
+  expect noted(tab) == ([3, 0, 0, 0, 0], 1) and tab.count(css(".trouble")) == 0
+  tab.click("Back to your seat")
+  expect clock(tab) == "12.0"
+}
