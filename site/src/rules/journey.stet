@@ -206,7 +206,11 @@ pub fn Journey.advance_to_next_station(edit self) {
   claim @now >= old @now and @follows_from(old self) and @has_heard_out(old self)
 
   train = @train
-  while @train == train and @next_event() is some(at) { @move_on(at) }
+  while @train == train and @next_event() is some(at) {
+    invariant identical(self, old self) or (old @now <= @now and @has_heard_out(old self))
+
+    @move_on(at)
+  }
 }
 
 // If someone's pitch is falling, you let them finish. At any other point you cut them off.

@@ -82,33 +82,83 @@ pub fn notes_on(journey: Journey, dozes: [Doze] = [], edition: Int = 0) -> Noteb
     }
   }
 
-  heard = journey.record.said.filter(it => was_awake(dozes, it.end))
   var bookmarks = Map<Person, Bookmark>(), gaps = List<Gap>()
-  for person in passengers {
-    mark = bookmark(journey, dozes, person) else continue
-    for place in 0..mark.phrases {
-      if heard.any(it => it.advances(person) and it.line.part == :story(place)) { continue }
-      gaps.push(Gap { teller: person, place })
+  for at, person in passengers {
+    invariant every teller, mark in bookmarks {
+      marks_the_last_phrase(mark, journey, dozes, teller)
     }
 
+    invariant every gap in gaps {
+      not was_heard_out(journey.record.said, dozes, gap.teller, gap.place)
+    }
+
+    invariant every teller in passengers[..at] {
+      every place in 0..story(teller).size {
+        was_heard_out(journey.record.said, dozes, teller, place)
+          == (place < (bookmarks.get(teller)?.phrases else 0)
+            and not gaps.has(Gap { teller, place }))
+      }
+    }
+
+    invariant if dozes.is_empty() {
+      every teller in passengers[..at] {
+        (bookmarks.get(teller)?.phrases else 0) == journey.record.place(teller)
+      }
+    }
+
+    mark = bookmark(journey, dozes, person) else continue
+    gaps.extend(gaps_before(mark.phrases, journey.record.said, dozes, person))
     bookmarks[person] = mark
   }
 
-  prove every person: Person { is_heard_in_order(journey.record.said, person) } by {
-    heard_in_order(journey.record.said, person)
-  }
-
+  heard = journey.record.said.filter(it => was_awake(dozes, it.end))
   Notebook { edition, bookmarks, gaps, connections: heard.filter_map(outcome.connection_made) }
 }
 
 fn bookmark(journey: Journey, dozes: [Doze], person: Person) -> Bookmark? {
-  last = try journey.record.said.last_where(it => it.advances(person) and was_awake(dozes, it.end))
+  claim if result is some(mark) {
+    marks_the_last_phrase(mark, journey, dozes, person)
+  } else {
+    every place in 0..story(person).size {
+      not was_heard_out(journey.record.said, dozes, person, place)
+    }
+  }
+
+  claim if dozes.is_empty() { (result?.phrases else 0) == journey.record.place(person) }
+
+  said = journey.record.said
+  at = try said.find_last_where(it => it.advances(person) and was_awake(dozes, it.end))
+  last = said[at]
+
+  // Whatever you heard before it came earlier in the story.
+  prove may_follow(said[..at], last)
+  proof heard_in_order(said[..at], person)
+  proof heard_in_order(said, person)
   :story(place) = last.line.part else panic("only a phrase of a story advances it")
   Bookmark {
     phrases: place + 1,
     reached_at: last.end,
     seat: seat_before_last_thought(journey, dozes, last.end),
   }
+}
+
+fn gaps_before(end: Int, said: [Utterance], dozes: [Doze], teller: Person) -> List<Gap> {
+  claim every gap: Gap {
+    result.has(gap)
+      == (gap.teller == teller
+        and 0 <= gap.place < end
+        and not was_heard_out(said, dozes, teller, gap.place))
+  }
+
+  var gaps = List<Gap>()
+  for place in 0..end {
+    is_heard = said.any(
+      it => it.advances(teller) and it.line.part == :story(place) and was_awake(dozes, it.end)
+    )
+    if not is_heard { gaps.push(Gap { teller, place }) }
+  }
+
+  gaps
 }
 
 // Of two bookmarks, it keeps the further, or else the earlier in its night, or else its own.
@@ -193,7 +243,7 @@ pub spec fn marks_the_last_phrase(
   person: Person,
 ) -> Bool {
   past = journey.record.said
-  mark.phrases >= 1
+  1 <= mark.phrases <= story(person).size
     and (any said in past {
       said.advances(person)
         and said.line.part == :story(mark.phrases - 1)

@@ -29,7 +29,9 @@ pub fn seat_before_last_thought(journey: Journey, dozes: [Doze], by_time: Int) -
 
 // Up to this seat you were asleep just when you had been, and after it you're awake.
 pub spec fn Seat.keeps_the_dozes(self, dozes: [Doze]) -> Bool {
-  every time: Int { was_awake(@dozes, time) == (time > @at or was_awake(dozes, time)) }
+  every time: Int {
+    was_awake(@dozes, time) == (time > @at or was_awake(dozes, time))
+  }
 }
 
 // Whether a thought came at `since`, and no later one had by `by_time`.

@@ -14,9 +14,8 @@ pub view ThoughtBar() {
   live last: Spent? = game.journey.mind.spent.last()
 
   // A verdict from before you woke still shows, but outside the status, so that it isn't announced.
-  live is_old_news = @held is none
-    and @last is some(spent)
-    and game.dozes.any(doze => spent.until <= doze.until)
+  live is_old_news =
+    @held is none and @last is some(spent) and game.dozes.any(doze => spent.until <= doze.until)
 
   <section class="thought-bar" aria-label="Your thought">
     <div class={if @is_old_news { "sr-only" } else { "mind" }} role="status">
@@ -85,7 +84,11 @@ pub view Verdict(spent: Spent, is_in_review: Bool = false) {
         if spent.ending == :stale { "It went stale. " } else { "The train got in first. " }
       </strong>
       <span>
-        if is_in_review { "You never said it." } else { "You never said “{thoughts[spent.id].text}”" }
+        if is_in_review {
+          "You never said it."
+        } else {
+          "You never said “{thoughts[spent.id].text}”"
+        }
       </span>
     }
   </p>
