@@ -198,6 +198,15 @@ pub fn Notebook.add(edit self, other: Notebook) {
   @gaps = mine + theirs
 
   for person, mark in other.bookmarks {
+    invariant every teller: Person {
+      @bookmarks.get(teller)
+        == if _rest.has(teller) {
+          old @bookmarks.get(teller)
+        } else {
+          better_of(old @bookmarks.get(teller), other.bookmarks.get(teller))
+        }
+    }
+
     if @bookmarks.get(person) is some(kept) and not mark.beats(kept) { continue }
     @bookmarks[person] = mark
   }
