@@ -173,3 +173,10 @@ test "on a phone, a finger reaches the notebook, your timing and your seat, and 
   wait(4s)
   expect misfits(tab, width, height) == []
 }
+
+test "the ride fits every screen as you wake from a doze" {
+  set_time_limit(480s)
+  tab = board()
+  tab.press("d")
+  expect verdict(tab).starts_with("It went stale.") and misfits_on_any_screen(tab) == []
+}

@@ -12,7 +12,7 @@ h2 { margin: 0; font: 1.8rem/1.2 var(--serif) }
 .readings dt { font-size: 0.9rem; font-weight: 600 }
 .readings dd { margin: 0; color: var(--dim); font-size: 0.85rem }
 
-.pause { width: 35rem }
+.pause { width: 33rem }
 .paused { display: grid; gap: 16px }
 .paused footer { display: flex; flex-wrap: wrap; gap: 10px }
 .paused footer > div { display: flex; flex: 1; gap: 10px }
