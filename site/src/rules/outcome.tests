@@ -18,9 +18,7 @@ test "the best night finishes them all, and gets the letter delivered" {
   record = replay(best_night, end_of_night).record
   expect headline(record)
     == "All four talkers got to the end of a story, and the quiet passenger told hers."
-  expect connections(record)
-    .map(it => finding(it))
-    .has("The letter was delivered, forty years late.")
+  expect connections(record).map(it => finding(it)).has("The letter was delivered at last.")
 }
 
 test "someone who was cut off in their first phrase has spoken, but has no last words" {

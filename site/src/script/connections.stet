@@ -14,14 +14,15 @@ pub table Connection | one: Person | other: Person {
 
 pub Connection is Json
 
+// A story may get no further than the aside needs, so its sentence tells nothing from after that.
 pub table finding(connection: Connection) -> Str {
   :sour_note        => "Mr. Pomfret recognized the sour note in the fog."
   :mother_ashore    => "Teo found out who brought his mother ashore."
-  :letter_traced    => "The captain learned what became of her passengers' letter."
+  :letter_traced    => "The captain learned what became of a letter that she had stamped."
   :money_back       => "The keeper's daughter got her father's money back."
-  :wrong_note       => "The quiet passenger learned that her wrong note is going to music college."
+  :wrong_note       => "The quiet passenger learned that Teo still plays her wrong note."
   :steered_by       => "The captain met the person she had steered by."
-  :letter_delivered => "The letter was delivered, forty years late."
+  :letter_delivered => "The letter was delivered at last."
 }
 
 // All that you're told of one that you have yet to hear.

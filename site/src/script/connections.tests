@@ -22,6 +22,7 @@ const paraphrases: List<(Text, Text)> = [
   ("father's", "Father"),
   ("keeper's", "the keeper"),
   ("mother", "my mum"),
+  ("stamped", "I licked that stamp"),
 ]
 
 fn unsaid_words(connection: Connection, said: [Text]) -> List<Text> {

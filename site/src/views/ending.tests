@@ -16,7 +16,7 @@ test "a silent night ends with one story told, and no lullaby" {
     == ["Unfinished. It got as far as “one tune, round and round, with one sour note.”"]
   expect tab.is_visible("Connections made: 2 of 7")
   expect tab.texts(css(".connections li")) == [
-    "The captain learned what became of her passengers' letter.",
+    "The captain learned what became of a letter that she had stamped.",
     "Mr. Pomfret recognized the sour note in the fog.",
   ]
   expect Loudspeaker.play.calls.map(call => call.args.tune) == [:chime, :chime, :chime, :chime]

@@ -74,7 +74,7 @@ test "after a silent night, it has one whole story and two to pick up" {
   expect tab.texts(css(".counts span")) == ["1 of 5 stories finished", "2 of 7 connections made"]
   expect tab.texts(css(".links .made")) == [
     "Mr. Pomfret recognized the sour note in the fog.",
-    "The captain learned what became of her passengers' letter.",
+    "The captain learned what became of a letter that she had stamped.",
   ]
   expect tab.texts(css(".entry.voice-pomfret p")) == [story(:pomfret).map(it => it.text).join(" ")]
   expect tab.texts(css(".entry h3")) == ["The Green Piano", "The Fog", "The Letter"]
