@@ -1,0 +1,96 @@
+// Tabs that the browser freezes, and a site whose data is cleared meanwhile.
+import test_tabs { BrowserTab, open_blank_tab, wait }
+import ./driver { Silent, clock, noted }
+import ./sound/loudspeaker { Loudspeaker }
+
+with test_tabs, Loudspeaker = Silent {}
+
+const keys: List<Text> = ["edgewise.notebook", "edgewise.night"]
+
+// A test can't freeze a tab. So each has a storage of its own, and those that are awake are given
+// what the others save.
+type Browser { saved: List<Text?> = [none, none], awake: List<BrowserTab> = [], opened: Int = 0 }
+
+fn saved_in(tab: BrowserTab) -> List<Text?> { keys.map(key => tab.stored(:local, key)) }
+
+fn Browser.tell(self, tab: BrowserTab, is_heard: Bool = true) {
+  for at, key in keys {
+    if tab.stored(:local, key) != @saved[at] {
+      tab.store(:local, key, @saved[at], is_heard: is_heard)
+    }
+  }
+}
+
+// Passes on what this tab has saved, and whatever the others save on hearing of it.
+fn Browser.share(edit self, writer: BrowserTab) {
+  @saved = saved_in(writer)
+  for tab in copy @awake {
+    @tell(tab)
+    if saved_in(tab) != @saved { return @share(tab) }
+  }
+}
+
+fn Browser.open(edit self) -> BrowserTab {
+  @opened += 1
+  tab = open_blank_tab(browser: "tab {@opened}")
+  @tell(tab)
+  tab.visit("/")
+  tab.set_frame_rate(5)
+  @awake.push(tab)
+  tab
+}
+
+fn Browser.freeze(edit self, tab: BrowserTab) { @awake.retain(it => it != tab) }
+
+fn Browser.wake(edit self, tab: BrowserTab, is_heard: Bool = true) {
+  if @awake.has(tab) { return }
+  @tell(tab, is_heard: is_heard)
+  @awake.push(tab)
+  @share(tab)
+}
+
+fn Browser.clear(edit self) {
+  @saved = [none, none]
+  for tab in @awake { @tell(tab) }
+}
+
+// Begins a night, and pauses it that long afterward.
+fn Browser.ride(edit self, tab: BrowserTab, time: Duration) {
+  tab.click(if is_paused(tab) { "Start over" } else { "Take your seat" })
+  @share(tab)
+  wait(time)
+  tab.press("p")
+  @share(tab)
+}
+
+fn Browser.forget(edit self, tab: BrowserTab) {
+  for step in ["Notebook", "Forget everything", "Forget it all"] { tab.click(step) }
+  @share(tab)
+}
+
+fn is_paused(tab: BrowserTab) -> Bool { tab.is_visible("Ride on") }
+
+fn phrases(tab: BrowserTab) -> Int { noted(tab).0[0] }
+
+test "a tab in which you once forgot everything takes nothing that you've heard since" {
+  var browser = Browser {}
+  old_tab = browser.open()
+  browser.ride(old_tab, 6500ms)
+  browser.forget(old_tab)
+  if each(true, false) { browser.freeze(old_tab) }
+  browser.clear()
+  new_tab = browser.open()
+  browser.ride(new_tab, 13s)
+  browser.wake(old_tab)
+  expect is_paused(new_tab) and clock(new_tab) == "13.0" and phrases(new_tab) == 3
+  if each(true, false) {
+    new_tab.reload()
+    expect phrases(new_tab) == 3 and new_tab.is_visible("Back to your seat")
+  }
+
+  browser.forget(each(old_tab, new_tab))
+  for tab in [old_tab, new_tab, browser.open()] {
+    expect phrases(tab) == 0 and not is_paused(tab)
+    expect not tab.is_visible("Back to your seat")
+  }
+}
