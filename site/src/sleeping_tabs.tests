@@ -1,6 +1,9 @@
 // Tabs that the browser freezes, and a site whose data is cleared meanwhile.
+import json
+import random
 import test_tabs { BrowserTab, open_blank_tab, wait }
 import ./driver { Silent, clock, noted }
+import ./rules/notebook { Notebook }
 import ./sound/loudspeaker { Loudspeaker }
 
 with test_tabs, Loudspeaker = Silent {}
@@ -68,6 +71,23 @@ fn Browser.forget(edit self, tab: BrowserTab) {
   @share(tab)
 }
 
+// Goes back to a night, if the tab offers one, and pauses before anything more is heard.
+fn Browser.go_back(edit self, tab: BrowserTab) {
+  for way in ["Ride on", "Back to your seat"] {
+    if not tab.is_visible(way) { continue }
+    tab.click(way)
+    tab.press("p")
+    return @share(tab)
+  }
+
+  tab.reload()
+}
+
+fn Browser.saved_phrases(self) -> Int {
+  text = @saved[0] else return 0
+  json.decode<Notebook>(text).place(:pomfret)
+}
+
 fn is_paused(tab: BrowserTab) -> Bool { tab.is_visible("Ride on") }
 
 fn phrases(tab: BrowserTab) -> Int { noted(tab).0[0] }
@@ -92,5 +112,49 @@ test "a tab in which you once forgot everything takes nothing that you've heard 
   for tab in [old_tab, new_tab, browser.open()] {
     expect phrases(tab) == 0 and not is_paused(tab)
     expect not tab.is_visible("Back to your seat")
+  }
+}
+
+// How long it takes to hear none, one, two or three phrases of The Green Piano.
+const rides: List<Duration> = [1s, 6s, 9500ms, 12s]
+
+test "however tabs sleep and wake, nothing heard is lost and nothing forgotten comes back" {
+  set_time_limit(240s)
+  var rng = random.new(each(0..12)), browser = Browser {}
+  tabs = List.filled_by(3, _ => browser.open())
+
+  // The most phrases heard since you last forgot, and since you last forgot or cleared the data,
+  // and the tabs whose nights began since then.
+  var allowed = 0, owed = 0, seated = List<BrowserTab>()
+  for _ in 0..24 {
+    wait(1s)
+    tab = tabs[rng.below(tabs.size)]
+    if rng.below(3) == 0 {
+      browser.clear()
+      owed = 0
+      seated.clear()
+    }
+
+    browser.wake(tab, is_heard: rng.below(2) == 0)
+    match rng.below(4) {
+      0 => {
+        browser.forget(tab)
+        allowed = 0
+        owed = 0
+        seated.clear()
+      }
+      1 => browser.go_back(tab)
+      else => {
+        heard = rng.below(rides.size)
+        browser.ride(tab, rides[heard])
+        allowed = max(allowed, heard)
+        owed = max(owed, heard)
+        seated.push(tab)
+      }
+    }
+
+    expect seated.all(it => is_paused(it))
+    expect owed <= browser.saved_phrases() <= allowed
+    if rng.below(3) > 0 { browser.freeze(tab) }
   }
 }
