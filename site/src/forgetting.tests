@@ -139,3 +139,22 @@ test "a save that crosses with the forgetting doesn't undo it" {
   for (key, text) in before { tab.store(:local, key, text) }
   expect is_as_new(tab) and is_as_new(open_tab("/"))
 }
+
+test "what was saved with a count of forgettings opens, is added to, and can be forgotten" {
+  tab = open_tab("/")
+  mark = `{"phrases":1,"reached_at":5587,"seat":{"presses":[],"at":3087}}`
+  notebook = `{"edition":2,"bookmarks":[["pomfret",` + mark + `]],"connections":["sour_note"]}`
+  edition = each(1, 2)
+  tab.store(:local, "edgewise.notebook", notebook)
+  tab.store(:local, "edgewise.night", `{"seat":{"presses":[],"at":6000},"edition":` + "{edition}}")
+  tab.reload()
+  expect noted(tab) == ([1, 0, 0, 0, 0], 1)
+    and tab.is_visible("Back to your seat") == (edition == 2)
+  tab.set_frame_rate(5)
+  tab.click(if edition == 2 { "Back to your seat" } else { "Take your seat" })
+  wait(12s)
+  other = open_tab("/")
+  expect noted(other) == ([3, 0, 0, 0, 0], 1)
+  forget(other)
+  expect is_as_new(tab)
+}

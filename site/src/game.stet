@@ -22,8 +22,8 @@ pub var phase = Phase.boarding
 pub var journey = Journey()
 pub var dozes: List<Doze> = []
 
-// The notebook's edition when this night began.
-var edition = 0
+// The notebook's date when this night began.
+var date = 0
 
 // The journey's time with its fraction, and when the browser's clock was last read for it.
 var exact_time = 0.0
@@ -37,7 +37,7 @@ pub live can_doze = @phase is :riding | :paused and @journey.train.arrival is no
 pub fn board() {
   @journey = Journey()
   @dozes = []
-  @edition = memory.latest_edition()
+  @date = memory.date_of_a_new_night()
   ride_on()
 }
 
@@ -48,10 +48,10 @@ pub fn go_back_to(thought: Spent) {
   ride_on()
 }
 
-pub fn return_to(seat: Seat) {
+pub fn return_to(seat: Seat, date_of_night: Int) {
   @journey = seat.night()
   @dozes = seat.dozes
-  @edition = memory.notebook.edition
+  @date = date_of_night
   ride_on()
 }
 
@@ -72,7 +72,7 @@ pub fn pause() {
 }
 
 fn keep() {
-  memory.keep(@journey, @dozes, @edition)
+  memory.keep(@journey, @dozes, @date)
   settings.save_again_if_needed()
 }
 
@@ -128,7 +128,7 @@ task pause_when_hidden {
 // Forgetting everything drops the night in every tab, since its words would get back in the
 // notebook.
 task drop_forgotten_night {
-  run while @phase != :boarding and @edition < memory.notebook.edition
+  run while @phase != :boarding and @date < memory.notebook.forgotten_at
 
   Loudspeaker.hush()
   @journey = Journey()

@@ -5,14 +5,14 @@ import ./rules/doze { Doze }
 import ./rules/journey { Journey }
 import ./rules/notebook { Notebook, notes_on }
 import ./rules/seat { Seat }
-import ./unreadable { set_aside }
+import ./unreadable { set_aside, was_set_aside }
 
 const notebook_key = "edgewise.notebook"
 const night_key = "edgewise.night"
 
-// `edition` is the notebook's, as it was when the night began.
-data LastNight { edition: Int, seat: Seat }
-LastNight is Json
+// `date` is the notebook's, as it was when the night began.
+pub data LastNight { date: Int, seat: Seat }
+pub LastNight is Json { date as "edition" }
 
 live saved_notebook = storage.slot(
   notebook_key,
@@ -29,29 +29,35 @@ pub live is_unreadable = @saved_notebook.is_unreadable or @saved_night.is_unread
 // The tab has its own copy, so that nothing is lost if what's saved is overwritten or spoiled.
 pub var notebook = @saved_notebook.value
 
-// Where you were in the night last ridden, in any tab, unless you've forgotten everything since.
-pub live seat: Seat? = if @saved_night.value is some(night) and night.edition >= @notebook.edition {
-  night.seat
+// The date of the notebook that this tab last saw in storage, if one had been begun.
+var saved_date = date_if_begun(@saved_notebook.value)
+
+// The night last ridden, in any tab, unless you've forgotten everything since.
+pub live last_night: LastNight? = if @saved_night.value is some(night)
+    and night.date >= @notebook.forgotten_at {
+  night
 } else {
   none
 }
 
 // A tab that was asleep may not have heard that another forgot everything, so this looks again.
-pub fn latest_edition() -> Int {
-  @saved_notebook.read_again()
-  max(@saved_notebook.value.edition, @notebook.edition)
+pub fn date_of_a_new_night() -> Int {
+  save_notebook()
+  @notebook.date_of_a_new_night(Clock.now().ms())
 }
 
-pub fn keep(journey: Journey, dozes: [Doze], edition: Int) {
-  @notebook.add(notes_on(journey, dozes: dozes, edition: edition))
+pub fn keep(journey: Journey, dozes: [Doze], date: Int) {
+  @notebook.add(notes_on(journey, dozes: dozes, date: date))
   save_notebook()
-  if edition < @notebook.edition { return }
+  if date < @notebook.forgotten_at { return }
   latest = Seat { presses: journey.presses, at: journey.now, dozes }
-  @saved_night.set(LastNight { edition, seat: latest })
+  @saved_night.set(LastNight { date, seat: latest })
 }
 
 pub fn forget_everything() {
-  @notebook = Notebook(edition: latest_edition() + 1)
+  @saved_notebook.read_again()
+  @notebook.add(@saved_notebook.value)
+  @notebook.forget(Clock.now().ms())
 
   // Removing works even when storage is full, and takes the copies that a slot keeps of spoiled
   // text.
@@ -66,8 +72,13 @@ pub fn forget_everything() {
 
 // Afterward, this tab and what's saved both have all that either had.
 fn save_notebook() {
-  if @saved_notebook.is_unreadable { set_aside(notebook_key) }
   @saved_notebook.read_again()
+  forget_what_was_cleared()
+  if @saved_notebook.is_unreadable {
+    set_aside(notebook_key)
+    @saved_notebook.read_again()
+  }
+
   var both = copy @saved_notebook.value
   both.add(@notebook)
   if both != @saved_notebook.found or @saved_notebook.has_failed {
@@ -75,9 +86,30 @@ fn save_notebook() {
   }
 
   @notebook = @saved_notebook.value
+  if not @saved_notebook.has_failed { @saved_date = date_if_begun(@notebook) }
+}
+
+// If the saved notebook has gone, or a later one has its place, this tab may have slept through a
+// forgetting of which no trace is left. So it forgets that notebook, and nothing that's later.
+fn forget_what_was_cleared() {
+  if @saved_notebook.is_unreadable or was_set_aside(notebook_key) { @saved_date = none }
+  date = @saved_date else return
+
+  // A slot whose save has failed doesn't see that its key has gone.
+  if Storage.get(:local, notebook_key) is none or @saved_notebook.value.date() > date {
+    @notebook.add(Notebook(forgotten_at: date + 1))
+  }
+}
+
+fn date_if_begun(saved: Notebook) -> Int? {
+  if saved.begun_at is none { none } else { saved.date() }
 }
 
 // Storage has no lock, so the other tab may have written over what this one had just added.
 fn hear_from_another_tab() {
-  if @saved_notebook.found is not none and not @saved_notebook.is_unreadable { save_notebook() }
+  if @saved_notebook.found is none or @saved_notebook.is_unreadable {
+    forget_what_was_cleared()
+  } else {
+    save_notebook()
+  }
 }

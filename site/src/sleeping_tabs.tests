@@ -3,16 +3,21 @@ import json
 import random
 import test_tabs { BrowserTab, open_blank_tab, wait }
 import ./driver { Silent, clock, noted }
-import ./rules/notebook { Notebook }
+import ./rules/journey { replay }
+import ./rules/notebook { Notebook, notes_on }
 import ./sound/loudspeaker { Loudspeaker }
 
 with test_tabs, Loudspeaker = Silent {}
 
-const keys: List<Text> = ["edgewise.notebook", "edgewise.night"]
+const keys: List<Text> = ["edgewise.notebook.unread", "edgewise.notebook", "edgewise.night"]
 
 // A test can't freeze a tab. So each has a storage of its own, and those that are awake are given
 // what the others save.
-type Browser { saved: List<Text?> = [none, none], awake: List<BrowserTab> = [], opened: Int = 0 }
+type Browser {
+  saved: List<Text?> = [none, none, none],
+  awake: List<BrowserTab> = [],
+  opened: Int = 0,
+}
 
 fn saved_in(tab: BrowserTab) -> List<Text?> { keys.map(key => tab.stored(:local, key)) }
 
@@ -53,7 +58,7 @@ fn Browser.wake(edit self, tab: BrowserTab, is_heard: Bool = true) {
 }
 
 fn Browser.clear(edit self) {
-  @saved = [none, none]
+  @saved = [none, none, none]
   for tab in @awake { @tell(tab) }
 }
 
@@ -84,7 +89,7 @@ fn Browser.go_back(edit self, tab: BrowserTab) {
 }
 
 fn Browser.saved_phrases(self) -> Int {
-  text = @saved[0] else return 0
+  text = @saved[1] else return 0
   json.decode<Notebook>(text).place(:pomfret)
 }
 
@@ -157,4 +162,44 @@ test "however tabs sleep and wake, nothing heard is lost and nothing forgotten c
     expect owed <= browser.saved_phrases() <= allowed
     if rng.below(3) > 0 { browser.freeze(tab) }
   }
+}
+
+test "a tab that slept through both the forgetting and the clearing brings nothing back" {
+  var browser = Browser {}
+  (sleeper, tab) = (browser.open(), browser.open())
+  browser.ride(sleeper, 12s)
+  browser.freeze(sleeper)
+  browser.forget(tab)
+  browser.freeze(tab)
+  browser.clear()
+  heard_since = each(0, 1)
+  if heard_since > 0 { browser.ride(browser.open(), 6s) }
+  browser.wake(sleeper, is_heard: each(true, false))
+  browser.go_back(sleeper)
+  browser.wake(tab)
+  expect [sleeper, tab, browser.open()].all(it => phrases(it) == heard_since)
+}
+
+test "a tab that slept through damage, and a fresh start in another, still puts back what it had" {
+  var browser = Browser {}
+  sleeper = browser.open()
+  browser.ride(sleeper, 12s)
+  browser.freeze(sleeper)
+  browser.saved[1] = "nonsense"
+  tab = browser.open()
+  browser.ride(tab, 6s)
+  browser.wake(sleeper)
+  expect [sleeper, tab].all(it => is_paused(it) and phrases(it) == 3)
+}
+
+test "with the clock put back, forgetting still takes it all, and a new night still goes on" {
+  var browser = Browser {}
+  in_2100 = 4_102_444_800_000
+  browser.saved[1] = json.encode(notes_on(replay([], 12_000), date: in_2100))
+  (tab, other) = (browser.open(), browser.open())
+  browser.ride(other, 1s)
+  browser.forget(tab)
+  expect not is_paused(other) and phrases(other) == 0
+  browser.ride(other, 6s)
+  expect is_paused(other) and phrases(tab) == 1
 }

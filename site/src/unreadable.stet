@@ -4,3 +4,5 @@ pub fn set_aside(key: Str) {
   _ = Storage.set(:local, "{key}.unread", Storage.get(:local, key))
   _ = Storage.set(:local, key, none)
 }
+
+pub fn was_set_aside(key: Str) -> Bool { Storage.get(:local, "{key}.unread") is not none }

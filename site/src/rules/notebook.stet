@@ -20,22 +20,48 @@ pub data Gap { teller: Person, place: Int }
 pub Gap is Json
 
 // A story is told in order, so you've heard every phrase up to its bookmark, apart from the gaps.
-// `edition` counts the times that you've forgotten everything, by which a tab can tell that its own
-// copy is out of date.
+//
+// `forgotten_at` is when you last forgot everything, as far as this copy knows, and `begun_at` is
+// when you first rode after that, if you have. Both are milliseconds by the device's clock. One
+// that was saved without them has a count of forgettings and 0, which read as long ago.
 pub type Notebook {
-  pub readonly edition: Int,
+  pub readonly forgotten_at: Int,
+  pub readonly begun_at: Int? = 0,
   pub readonly bookmarks: Map<Person, Bookmark>,
   pub readonly gaps: List<Gap> = [],
   pub readonly connections: List<Connection>,
 }
   claim every person, mark in @bookmarks { 1 <= mark.phrases <= story(person).size }
 
-pub Notebook is Json
+pub Notebook is Json { forgotten_at as "edition" }
 
-pub fn Notebook.new(edition: Int = 0) -> Notebook {
-  claim result.edition == edition and result.bookmarks.is_empty() and result.connections.is_empty()
+pub fn Notebook.new(forgotten_at: Int = 0) -> Notebook {
+  claim result.forgotten_at == forgotten_at and result.begun_at is none
+  claim result.bookmarks.is_empty() and result.connections.is_empty()
 
-  Notebook { edition, bookmarks: Map(), connections: [] }
+  Notebook { forgotten_at, begun_at: none, bookmarks: Map(), connections: [] }
+}
+
+// Nothing in it was heard before this time.
+pub fn Notebook.date(self) -> Int { max(@forgotten_at, @begun_at else @forgotten_at) }
+
+// A night is as old as the notebook that it adds to, so the two are forgotten together.
+pub fn Notebook.date_of_a_new_night(self, now: Int) -> Int {
+  // No forgetting that's already past takes it, even if the clock has been put back.
+  claim result >= @forgotten_at
+  claim if @begun_at is none { result >= now } else { result == @date() }
+
+  max(@forgotten_at, @begun_at else now)
+}
+
+pub fn Notebook.forget(edit self, now: Int) {
+  claim @bookmarks.is_empty() and @connections.is_empty() and @begun_at is none
+
+  // It takes this notebook even if the clock has been put back, and otherwise nothing from later.
+  claim @forgotten_at > old @date() and @forgotten_at >= now
+  claim if now > old @date() { @forgotten_at == now }
+
+  self = Notebook(forgotten_at: max(now, @date() + 1))
 }
 
 pub fn Notebook.place(self, person: Person) -> Int { @bookmarks.get(person)?.phrases else 0 }
@@ -54,9 +80,9 @@ pub fn Notebook.is_finished(self, person: Person) -> Bool {
   true
 }
 
-// What one night has given you so far, for the edition in which it began.
-pub fn notes_on(journey: Journey, dozes: [Doze] = [], edition: Int = 0) -> Notebook {
-  claim result.edition == edition
+// What the night with this date has given you so far.
+pub fn notes_on(journey: Journey, dozes: [Doze] = [], date: Int = 0) -> Notebook {
+  claim result.forgotten_at == 0 and result.begun_at == date
   claim if dozes.is_empty() {
     every person in passengers { result.place(person) == journey.record.place(person) }
   }
@@ -112,7 +138,8 @@ pub fn notes_on(journey: Journey, dozes: [Doze] = [], edition: Int = 0) -> Noteb
   }
 
   heard = journey.record.said.filter(it => was_awake(dozes, it.end))
-  Notebook { edition, bookmarks, gaps, connections: heard.filter_map(outcome.connection_made) }
+  connections = heard.filter_map(outcome.connection_made)
+  Notebook { forgotten_at: 0, begun_at: date, bookmarks, gaps, connections }
 }
 
 fn bookmark(journey: Journey, dozes: [Doze], person: Person) -> Bookmark? {
@@ -164,11 +191,15 @@ fn gaps_before(end: Int, said: [Utterance], dozes: [Doze], teller: Person) -> Li
 // Of two bookmarks, it keeps the further, or else the earlier in its night, or else its own.
 pub fn Notebook.add(edit self, other: Notebook) {
   // What was heard before you forgot everything never comes back.
-  claim if other.edition < old @edition { identical(self, old self) }
-  claim if other.edition > old @edition { self == other }
+  claim if other.date() < old @forgotten_at { identical(self, old self) }
+  claim if old @date() < other.forgotten_at { self == other }
 
-  claim if other.edition == old @edition {
-    @edition == old @edition
+  // What was heard afterward is never lost, whether or not its tab knew of the forgetting.
+  claim if other.date() >= old @forgotten_at and old @date() >= other.forgotten_at {
+    @forgotten_at == max(old @forgotten_at, other.forgotten_at)
+      and (if old @begun_at is not none { @begun_at is not none and @date() <= old @date() })
+      and (if other.begun_at is not none { @begun_at is not none and @date() <= other.date() })
+      and (@date() == old @date() or @date() == other.date())
       and (every person: Person {
         @place(person) == max(old @place(person), other.place(person))
           and @bookmarks.get(person)
@@ -186,11 +217,14 @@ pub fn Notebook.add(edit self, other: Notebook) {
       }
   }
 
-  if other.edition < @edition { return }
-  if other.edition > @edition {
+  if other.date() < @forgotten_at { return }
+  if @date() < other.forgotten_at {
     self = other
     return
   }
+
+  @forgotten_at = max(@forgotten_at, other.forgotten_at)
+  if other.begun_at is some(begun) { @begun_at = min(@begun_at else begun, begun) }
 
   // A gap stays unless the other fills it. Of the other's, only those past our bookmark are new.
   mine = @gaps.filter(gap => not other.has_phrase(gap.teller, gap.place))

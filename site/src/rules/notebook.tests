@@ -86,8 +86,10 @@ test "over several abandoned nights, it has just what was heard out, and knows t
 }
 
 test "a night from before you forgot everything adds nothing, whichever is added to which" {
-  (forgotten, fresh) =
-    (notes_on(replay(best_night, end_of_night)), notes_on(replay([], 6000), edition: 1))
+  forgotten = notes_on(replay(best_night, end_of_night), date: 10)
+  var fresh = copy forgotten
+  fresh.forget(each(20, 5))
+  fresh.add(notes_on(replay([], 6000), date: fresh.date_of_a_new_night(each(30, 6))))
   var notebook = Notebook()
   for notes in each([forgotten, fresh], [fresh, forgotten]) { notebook.add(notes) }
   expect places(notebook) == [1, 0, 0, 0, 0] and notebook.connections.is_empty()

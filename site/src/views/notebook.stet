@@ -79,7 +79,10 @@ view Entry(person: Person) {
         }
       </p>
       if not @is_finished {
-        <button aria-label="Pick it up: {title}" on.click={game.return_to(mark.seat)}>
+        <button
+          aria-label="Pick it up: {title}"
+          on.click={game.return_to(mark.seat, memory.notebook.date())}
+        >
           <Icon name={icons.bookmark}/>
           "Pick it up"
         </button>

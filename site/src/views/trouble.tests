@@ -70,6 +70,44 @@ test "with storage full, forgetting still drops what was saved" {
   expect noted(tab) == ([0, 0, 0, 0, 0], 0) and not tab.is_visible("Back to your seat")
 }
 
+test "it drops them in another tab too, and what that hears afterward stays once there's room" {
+  other = with_everything_saved()
+  tab = open_tab("/")
+  for it in [tab, other] { it.set_storage_full(true) }
+  has_failed_to_save = each(false, true)
+  if has_failed_to_save {
+    other.click("Ride on")
+    wait(62s)
+    other.press("p")
+  }
+
+  for step in ["Notebook", "Forget everything", "Forget it all"] { tab.click(step) }
+  if has_failed_to_save { other.click("Ride on") }
+  expect noted(other) == ([0, 0, 0, 0, 0], 0)
+  other.click("Take your seat")
+  wait(6s)
+  for it in [tab, other] { it.set_storage_full(false) }
+  other.press("p")
+  expect clock(other) == "6.0" and noted(other) == ([1, 0, 0, 0, 0], 0)
+}
+
+test "two tabs that have never saved keep their nights and their words, whichever saves first" {
+  tabs = [with_storage_full(), with_storage_full()]
+  for at, tab in tabs {
+    tab.click("Take your seat")
+    wait(if at == 0 { 12s } else { 6s })
+    tab.press("p")
+  }
+
+  for tab in tabs { tab.set_storage_full(false) }
+  for tab in each(tabs.list(), tabs.reversed()) {
+    tab.click("Ride on")
+    tab.press("p")
+  }
+
+  expect tabs.map(tab => (clock(tab), noted(tab).0[0])) == [("12.0", 3), ("6.0", 1)]
+}
+
 test "with nonsense in place of what was saved, the page says so and starts an ordinary night" {
   tab = with_everything_saved()
   nonsense = each("nonsense", "", "\{}", "[1]", "7", "null")
@@ -111,4 +149,14 @@ test "damage takes nothing out of the notebook in a tab that's open" {
   expect noted(tab) == ([3, 0, 0, 0, 0], 0)
   tab.click("Start over")
   expect noted(open_tab("/")) == ([3, 0, 0, 0, 0], 0)
+}
+
+test "nor does it when there's no room to set the damage aside" {
+  tab = with_everything_saved()
+  tab.store(:local, "edgewise.notebook", "nonsense")
+  tab.set_storage_full(true)
+  tab.click("Ride on")
+  wait(2s)
+  tab.press("p")
+  expect clock(tab) == "14.0" and noted(tab) == ([3, 0, 0, 0, 0], 0)
 }

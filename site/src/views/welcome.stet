@@ -3,8 +3,7 @@ import widgets/dialog
 import widgets/shortcuts
 import ../commands
 import ../game
-import ../memory
-import ../rules/seat { Seat }
+import ../memory { LastNight }
 import ../settings { Switches }
 import ./notebook { NotebookButton }
 import ./review { TimingButton }
@@ -24,8 +23,8 @@ pub view Welcome() {
     </div>
     <div class="go">
       // Taking a new seat drops the old one, so one press of Space mustn't do that.
-      if memory.seat is some(seat) { <WayBack seat={seat}/> }
-      is_first = memory.seat is none
+      if memory.last_night is some(last) { <WayBack last={last}/> }
+      is_first = memory.last_night is none
       <div>
         <button class="large" class.primary={is_first} autofocus={is_first} on.click={game.board()}>
           "Take your seat"
@@ -41,8 +40,8 @@ pub view Welcome() {
   </section>
 }
 
-view WayBack(seat: Seat) {
-  live night = seat.night()
+view WayBack(last: LastNight) {
+  live night = last.seat.night()
   live station = @night.train.last_left(@night.now)
 
   <div>
@@ -50,7 +49,7 @@ view WayBack(seat: Seat) {
       class="primary large"
       autofocus
       aria-describedby="last-left"
-      on.click={game.return_to(seat)}
+      on.click={game.return_to(last.seat, last.date)}
     >
       "Back to your seat"
     </button>
