@@ -180,3 +180,33 @@ test "the ride fits every screen as you wake from a doze" {
   tab.press("d")
   expect verdict(tab).starts_with("It went stale.") and misfits_on_any_screen(tab) == []
 }
+
+// What's left of small phones with the browser's bars showing.
+const small_screens: List<(Int, Int)> = [
+  (375, 553), (360, 560), (320, 568), (740, 280), (667, 280), (780, 304),
+]
+
+fn board_by_touch() -> BrowserTab {
+  tab = open_blank_tab()
+  tab.add_touch_screen()
+  tab.visit("/")
+  tab.set_frame_rate(5)
+  tab.tap("Take your seat")
+  tab
+}
+
+test "with a small phone's bars showing, the ride fits" {
+  set_time_limit(480s)
+  tab = board_by_touch()
+  wait(7s)
+  expect small_screens.map(((width, height)) => misfits(tab, width, height)) == List.filled(6, [])
+}
+
+test "at 320 wide, the pause doesn't scroll sideways" {
+  set_time_limit(480s)
+  tab = board_by_touch()
+  tab.resize(320, 568)
+  tab.tap("Pause")
+  expect not tab.overflows_horizontally(css("html, dialog"))
+  expect is_inside(tab.bounding_box("Ride on"), tab.bounding_box(css("dialog")))
+}
