@@ -1,7 +1,10 @@
 // Whether all that you need is on the screen at once.
+import json
 import test_tabs { BoundingBox, BrowserTab, css, open_blank_tab, open_tab, wait }
 import ../driver { Silent, caption, verdict }
-import ../rules/nights { best_night }
+import ../memory { LastNight }
+import ../rules/nights { best_night, drawn_night }
+import ../rules/seat { Seat }
 import ../sound/loudspeaker { Loudspeaker }
 
 with test_tabs, Loudspeaker = Silent {}
@@ -103,10 +106,20 @@ test "the first thought fits every screen, with its hint" {
   expect misfits_on_any_screen(ride_until(7000, [])) == []
 }
 
-// This phrase and the next test's verdict were the longest in 1,500 drawn nights.
+// These were the longest in 1,500 drawn nights.
+const longest_phrase = Seat {
+  presses: [17_232, 32_736, 52_652, 74_515, 92_904, 113_601, 127_316, 150_733],
+  at: 156_800,
+}
+
+const longest_verdict = Seat {
+  presses: [11_443, 34_436, 56_805, 79_262, 106_993, 130_146, 152_693, 180_540, 261_513, 269_141],
+  at: 273_000,
+}
+
 test "so does the longest phrase, as it's said and as the one before" {
   set_time_limit(480s)
-  tab = ride_until(156_800, [17_232, 32_736, 52_652, 74_515, 92_904, 113_601, 127_316, 150_733])
+  tab = ride_until(longest_phrase.at, longest_phrase.presses)
   expect caption(tab)
     == "We'll come back to the fifth note. Ah, writing. That's where the trouble starts."
   expect misfits_on_any_screen(tab) == []
@@ -117,9 +130,7 @@ test "so does the longest phrase, as it's said and as the one before" {
 
 test "so does the longest verdict" {
   set_time_limit(480s)
-  tab = ride_until(273_000, [
-    11_443, 34_436, 56_805, 79_262, 106_993, 130_146, 152_693, 180_540, 261_513, 269_141,
-  ])
+  tab = ride_until(longest_verdict.at, longest_verdict.presses)
   expect verdict(tab).contains("Somebody's been talking about me.” She drew breath")
   expect misfits_on_any_screen(tab) == []
 }
@@ -186,12 +197,13 @@ const small_screens: List<(Int, Int)> = [
   (375, 553), (360, 560), (320, 568), (740, 280), (667, 280), (780, 304),
 ]
 
-fn board_by_touch() -> BrowserTab {
+fn board_by_touch(seat: Seat = Seat { presses: [], at: 0 }) -> BrowserTab {
   tab = open_blank_tab()
   tab.add_touch_screen()
+  tab.store(:local, "edgewise.night", json.encode(LastNight { date: 0, seat }))
   tab.visit("/")
   tab.set_frame_rate(5)
-  tab.tap("Take your seat")
+  tab.tap("Back to your seat")
   tab
 }
 
@@ -209,4 +221,72 @@ test "at 320 wide, the pause doesn't scroll sideways" {
   tab.tap("Pause")
   expect not tab.overflows_horizontally(css("html, dialog"))
   expect is_inside(tab.bounding_box("Ride on"), tab.bounding_box(css("dialog")))
+}
+
+// Every size that README.md promises: those above, the smallest, and each side of a change of
+// layout.
+const touch_screens: List<(Int, Int)> = small_screens
+  + screens
+  + [(320, 553), (320, 639), (320, 640), (700, 280), (701, 280), (667, 319), (701, 359), (932, 280)]
+
+fn is_big_enough(button: BoundingBox) -> Bool { button.width > 43.5 and button.height > 43.5 }
+
+fn misfits_by_touch(tab: BrowserTab) -> List<Text> {
+  touch_screens.flat_map(((width, height)) => {
+    var found = misfits(tab, width, height)
+    if not ["Pause", "Speak"].all(it => is_big_enough(tab.bounding_box(it))) {
+      found.push("too small for a finger")
+    }
+
+    // No station's name is off the screen, or under another or a button.
+    screen = BoundingBox { x: 0.0, y: 0.0, width: F64(width), height: F64(height) }
+    boxes = tab.bounding_boxes(css(".route li span, .tools"))
+    if not boxes.all(box => is_inside(box, screen) and boxes.count(it => it.overlaps(box)) == 1) {
+      found.push("stations")
+    }
+
+    found.map(it => "{width}x{height} {it}")
+  })
+}
+
+test "the wordiest moments fit every touch screen" {
+  set_time_limit(480s)
+  seat = each(
+    Seat { presses: [], at: 7000 },
+    longest_phrase,
+    Seat { ..longest_phrase, at: 158_800 },
+    longest_verdict,
+  )
+  expect misfits_by_touch(board_by_touch(seat: seat)) == []
+}
+
+test "so does the moment with the most words in a drawn night" {
+  set_time_limit(480s)
+  night = drawn_night(each<u32>(1, 2, 3, 4))
+  said = night.record.said
+  last = List
+      .filled_by(said.size - 1, at => at + 1)
+      .min_by(at => -(said[at - 1].text().size + said[at].text().size))
+    else panic("something was said")
+  at = said[last].end - 1
+  seat = Seat { presses: night.presses.filter(press => press < at), at }
+  expect misfits_by_touch(board_by_touch(seat: seat)) == []
+}
+
+test "on every touch screen, nothing in the pause is clipped or has to be scrolled to sideways" {
+  set_time_limit(480s)
+  tab = board_by_touch()
+  tab.tap("Pause")
+  var found = List<(Int, Int)>()
+  for (width, height) in touch_screens {
+    tab.resize(width, height)
+    dialog = tab.bounding_box(css("dialog"))
+    is_whole = tab.bounding_boxes(css("dialog :is(button, kbd, label, dt, dd)"))
+      .all(it => dialog.x < it.x and it.x + it.width < dialog.x + dialog.width)
+    if not is_whole or tab.overflows_horizontally(css("html, dialog, dialog button")) {
+      found.push((width, height))
+    }
+  }
+
+  expect found == []
 }
