@@ -156,7 +156,7 @@ test "the ride still fits every screen when the page says that it can't save" {
 
 test "on a phone, a finger reaches the notebook, your timing and your seat, and the ride still fits" {
   set_time_limit(480s)
-  (width, height) = each((360, 640), (568, 320), (740, 360))
+  (width, height) = each((360, 640), (568, 320), (740, 360), (320, 553), (667, 280))
   screen = BoundingBox { x: 0.0, y: 0.0, width: F64(width), height: F64(height) }
   tab = open_blank_tab()
   tab.add_touch_screen()

@@ -48,3 +48,9 @@
   .tag b { font-size: min(0.88rem, 2.1vw) }
   .tag small { font-size: min(0.66rem, 1.6vw) }
 }
+
+@media (max-width: 700px) and (max-height: 639px) and (orientation: portrait), (max-width: 359px) {
+  .tags { gap: 3px; margin-top: 4px }
+  .tag { gap: 2px; padding: 2px }
+  .tag b { font-size: min(0.88rem, 4vw) }
+}

@@ -16,3 +16,5 @@ path, polyline { fill: none; stroke-linecap: round; stroke-linejoin: round; vect
 .tip { stroke: var(--cream); stroke-width: 10 }
 
 @media (max-width: 700px) and (max-height: 520px) and (orientation: landscape) { .pitch-line { height: 28px } }
+@media (max-width: 700px) and (max-height: 639px) and (orientation: portrait), (max-width: 359px) { .pitch-line { height: 24px } }
+@media (max-height: 359px) and (orientation: landscape) { .pitch-line { height: 20px } }

@@ -41,3 +41,5 @@ time { opacity: 0.75 }
 @media (max-width: 700px) and (max-height: 520px) and (orientation: landscape) {
   .route { order: 0; flex-basis: 0; margin: 0 16px 0 36px }
 }
+
+@media (max-width: 359px) { .route { margin: 0 14px 0 28px } }

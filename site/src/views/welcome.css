@@ -20,3 +20,9 @@ h2 { margin: 0; font: 1.8rem/1.2 var(--serif) }
 
 @media (max-width: 1100px) { .go { flex-direction: column; align-items: stretch } }
 @media (max-width: 700px) { .welcome { grid-template-columns: 1fr } }
+
+@media (max-width: 374px) {
+  .paused footer > div { flex: auto; flex-wrap: wrap }
+  .paused footer > div > :global(button) { flex: auto; padding-inline: 10px }
+  .readings { grid-template-columns: 1fr }
+}
