@@ -1,6 +1,6 @@
 // What the notebook makes of a doze.
 import test_tabs { BrowserTab, css, open_tab, wait }
-import ./driver { Silent, clock, noted, take_seat }
+import ./driver { Silent, clock, night_time, noted, take_seat }
 import ./script/stories { story }
 import ./sound/loudspeaker { Loudspeaker }
 
@@ -99,4 +99,50 @@ test "what was saved before there was dozing still opens, with no gaps" {
   expect noted(tab) == ([3, 0, 0, 0, 0], 1) and tab.count(css(".trouble")) == 0
   tab.click("Back to your seat")
   expect clock(tab) == "12.0"
+}
+
+fn pick_up_the_green_piano(tab: BrowserTab) -> Text {
+  tab.click("Notebook")
+  tab.click("Pick it up: The Green Piano")
+  (night_time(tab) / 1000.0).to_fixed(2)
+}
+
+fn is_finished_on_pausing(tab: BrowserTab) -> Bool {
+  tab.press("p")
+  green_piano(tab) == story(:pomfret).map(it => it.text)
+}
+
+test "once you've heard a story's end, Pick it up goes to its gap, also after a reload" {
+  set_time_limit(120s)
+  tab = doze_after(4s)
+  wait(280s)
+  if each(false, true) { tab.reload() }
+  expect pick_up_the_green_piano(tab) == "0.75"
+  wait(11_250ms)
+  expect is_finished_on_pausing(tab)
+  tab.click("Notebook")
+  expect tab.texts(css(".counts span"))[0] == "1 of 5 stories finished"
+}
+
+test "it takes two gaps in turn" {
+  set_time_limit(120s)
+  tab = doze_after(4s)
+  wait(20_250ms)
+  expect clock(tab) == "75.0"
+  tab.press("d")
+  wait(200s)
+  expect green_piano(tab).count(it => it == "(you dozed)") == 2
+  expect pick_up_the_green_piano(tab) == "0.75"
+  wait(11_250ms)
+  expect not is_finished_on_pausing(tab)
+  expect pick_up_the_green_piano(tab) == "119.92"
+  wait(11_100ms)
+  expect is_finished_on_pausing(tab)
+}
+
+test "until you've heard the end, it goes by the furthest phrase" {
+  tab = doze_after(4s)
+  wait(20_250ms)
+  tab.press("p")
+  expect pick_up_the_green_piano(tab).starts_with("62.8")
 }
