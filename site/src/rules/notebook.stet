@@ -80,6 +80,9 @@ pub fn Notebook.is_finished(self, person: Person) -> Bool {
   true
 }
 
+// Where Pick it up goes, if the story has been begun.
+pub fn Notebook.way_back(self, person: Person) -> Seat? { @bookmarks.get(person)?.seat }
+
 // What the night with this date has given you so far.
 pub fn notes_on(journey: Journey, dozes: [Doze] = [], date: Int = 0) -> Notebook {
   claim result.forgotten_at == 0 and result.begun_at == date

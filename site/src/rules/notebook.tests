@@ -22,7 +22,7 @@ fn phrases(notebook: Notebook, person: Person) -> List<Phrase> {
 }
 
 fn seat_of(notebook: Notebook, person: Person) -> Seat {
-  notebook.bookmarks.get(person)?.seat else panic("that story wasn't begun")
+  notebook.way_back(person) else panic("that story wasn't begun")
 }
 
 test "a phrase goes in as its last word ends, and one that's cut off doesn't" {
@@ -160,5 +160,53 @@ test "over several nights with dozes, it has just what you were awake for, howev
         .filter(it => it.speaker() == person and it.line.phrase == last)
         .map(it => it.end)
         .min()
+  }
+}
+
+// This finds the place by watching the bookmark's night go by, and knows nothing of what's stored.
+test "once you've heard a story's end, each Pick it up brings the first phrase that you lack" (
+  seeds: [u32; 2],
+) {
+  var notebook = Notebook(), heard = List<Utterance>(), nights = List<Journey>()
+  for seed in seeds {
+    (night, dozes) = ride_and_doze(seed, edit heard)
+    notebook.add(notes_on(night, dozes: dozes))
+    nights.push(night)
+  }
+
+  for person in passengers {
+    mark = copy notebook.bookmarks.get(person) else continue
+    if mark.phrases < story(person).size {
+      expect seat_of(notebook, person) == mark.seat
+      continue
+    }
+
+    var filled = copy notebook
+    for place in 0..story(person).size {
+      if filled.has_phrase(person, place) { continue }
+      seat = seat_of(filled, person)
+      expect nights.any(night => {
+        told = night.record.said.filter(it => it.advances(person))
+        lacking = told.get(place) else return false
+        earlier = night.presses.filter(press => press < lacking.start)
+        told.last()?.end == mark.reached_at
+          and seat.presses == earlier
+          and seat.at == max(lacking.start - 2500, (earlier.last() else 0) + 1)
+      })
+
+      // Going there adds nothing, and sitting still until the phrase ends adds that phrase.
+      var night = seat.night(), before = copy filled
+      filled.add(notes_on(night, dozes: seat.dozes))
+      expect passengers.all(it => phrases(filled, it) == phrases(before, it))
+      expect filled.connections == before.connections
+      while night.record.place(person) <= place and not night.is_over() {
+        night.advance_to(night.now + 100)
+      }
+
+      filled.add(notes_on(night, dozes: seat.dozes))
+      expect filled.has_phrase(person, place) and night.now < seat.at + 9000
+    }
+
+    expect filled.is_finished(person)
   }
 }

@@ -61,6 +61,11 @@ view NotebookDialog(on.close) {
   </Overlay>
 }
 
+fn pick_up(person: Person) {
+  seat = memory.notebook.way_back(person) else return
+  game.return_to(seat, memory.notebook.date())
+}
+
 view Entry(person: Person) {
   live is_finished = memory.notebook.is_finished(person)
 
@@ -79,10 +84,7 @@ view Entry(person: Person) {
         }
       </p>
       if not @is_finished {
-        <button
-          aria-label="Pick it up: {title}"
-          on.click={game.return_to(mark.seat, memory.notebook.date())}
-        >
+        <button aria-label="Pick it up: {title}" on.click={pick_up(person)}>
           <Icon name={icons.bookmark}/>
           "Pick it up"
         </button>
