@@ -35,7 +35,7 @@ test "a night dozed through adds nothing, even when you come back to its ending"
   expect noted(open_tab("/")) == ([1, 0, 0, 0, 0], 0)
 }
 
-test "what you hear on waking goes in after a gap, which Pick it up doesn't fill" {
+test "what you hear on waking goes in after a gap, which Pick it up doesn't yet go to" {
   set_time_limit(120s)
   tab = doze_after(6s)
   wait(15s)
@@ -145,4 +145,18 @@ test "until you've heard the end, it goes by the furthest phrase" {
   wait(20_250ms)
   tab.press("p")
   expect pick_up_the_green_piano(tab).starts_with("62.8")
+}
+
+test "a notebook that was saved before bookmarks had their nights opens whole, and finds its gap" {
+  tab = open_tab("/")
+  seat = `{"presses":[],"at":227142,"dozes":[{"from":4000,"until":54743}]}`
+  mark = `{"phrases":15,"reached_at":241264,"seat":` + seat + "}"
+  gaps = [0, 1, 2].map(place => `{"teller":"pomfret","place":` + "{place}}").join(",")
+  rest = `]],"gaps":[` + gaps + `],"connections":["sour_note"]}`
+  tab.store(:local, "edgewise.notebook", `{"edition":1,"bookmarks":[["pomfret",` + mark + rest)
+  tab.reload()
+  tab.set_frame_rate(5)
+  expect noted(tab) == ([12, 0, 0, 0, 0], 1) and pick_up_the_green_piano(tab) == "0.75"
+  wait(11_250ms)
+  expect is_finished_on_pausing(tab)
 }

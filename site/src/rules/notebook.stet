@@ -7,12 +7,13 @@ import ./cast { Person, passengers }
 import ./doze { Doze, was_awake }
 import ./journey { Journey }
 import ./outcome
-import ./seat { Seat, is_last_thought, seat_before_last_thought }
+import ./seat { Seat, is_last_thought, seat_at, seat_before_last_thought }
 import ./transcript { may_follow }
 import ./utterance { Utterance }
 
-// The furthest that a story has got, when in its night it got there, and where to pick it up.
-pub data Bookmark { phrases: Int, reached_at: Int, seat: Seat }
+// The furthest that a story has got, when in its night it got there, and where to go to take it
+// further. `night` is that night as far as `reached_at`, which older notebooks don't have.
+pub data Bookmark { phrases: Int, reached_at: Int, seat: Seat, night: Seat? = none }
 pub Bookmark is Json
 
 // A phrase that you've only ever dozed through, though you've heard a later one.
@@ -73,15 +74,51 @@ pub fn Notebook.has_phrase(self, person: Person, place: Int) -> Bool {
 pub fn Notebook.is_finished(self, person: Person) -> Bool {
   claim result == every place in 0..story(person).size { @has_phrase(person, place) }
 
-  for place in 0..story(person).size {
-    if not @has_phrase(person, place) { return false }
-  }
-
-  true
+  @first_lacking(person) is none
 }
 
-// Where Pick it up goes, if the story has been begun.
-pub fn Notebook.way_back(self, person: Person) -> Seat? { @bookmarks.get(person)?.seat }
+fn Notebook.first_lacking(self, person: Person) -> Int? {
+  claim every place in 0..(result else story(person).size) { @has_phrase(person, place) }
+  claim if result is some(place) {
+    0 <= place < story(person).size and not @has_phrase(person, place)
+  }
+
+  for place in 0..story(person).size {
+    if not @has_phrase(person, place) { return place }
+  }
+
+  none
+}
+
+// Where Pick it up goes, if the story has been begun. Once you've heard its end, that's to the
+// first phrase that you lack, if the bookmark has kept enough of its night to find it.
+pub fn Notebook.way_back(self, person: Person) -> Seat? {
+  claim (result is none) == not @bookmarks.has(person)
+  claim if @bookmarks.get(person) is some(mark) and mark.phrases < story(person).size {
+    result == mark.seat
+  }
+
+  claim if @bookmarks.get(person) is some(mark) and mark.phrases == story(person).size {
+    night = mark.night else mark.seat
+    past = night.night().record.said
+    if @first_lacking(person) is some(place) and was_heard_out(past, [], person, place) {
+      result is some(seat) and any said in past {
+        said.advances(person)
+          and said.line.part == :story(place)
+          and seat.leads_to(said.start, night)
+      }
+    }
+  }
+
+  mark = try @bookmarks.get(person)
+  if mark.phrases < story(person).size { return mark.seat }
+  place = @first_lacking(person) else return mark.seat
+  night = mark.night else mark.seat
+  past = night.night().record.said
+  gap = past.first_where(it => it.advances(person) and it.line.part == :story(place))
+    else return mark.seat
+  night.leading_to(gap.start)
+}
 
 // What the night with this date has given you so far.
 pub fn notes_on(journey: Journey, dozes: [Doze] = [], date: Int = 0) -> Notebook {
@@ -169,6 +206,7 @@ fn bookmark(journey: Journey, dozes: [Doze], person: Person) -> Bookmark? {
     phrases: place + 1,
     reached_at: last.end,
     seat: seat_before_last_thought(journey, dozes, last.end),
+    night: seat_at(last.end, journey.presses, dozes),
   }
 }
 
@@ -281,7 +319,8 @@ pub spec fn was_heard_out(past: [Utterance], dozes: [Doze], person: Person, plac
 }
 
 // It has the furthest phrase that you heard, and when. Its seat is 2.5 seconds before the last
-// thought that had come by then, with the presses before that and no others.
+// thought that had come by then, with the presses before that and no others. Its night has all
+// those before the phrase ended.
 pub spec fn marks_the_last_phrase(
   mark: Bookmark,
   journey: Journey,
@@ -302,6 +341,10 @@ pub spec fn marks_the_last_phrase(
     and is_last_thought(journey.mind, mark.seat.at + 2500, mark.reached_at)
     and mark.seat.presses == journey.presses.filter(press => press < mark.seat.at)
     and mark.seat.keeps_the_dozes(dozes)
+    and mark.night is some(night)
+    and night.at == mark.reached_at
+    and night.presses == journey.presses.filter(press => press < night.at)
+    and night.keeps_the_dozes(dozes)
 }
 
 spec fn is_heard_in_order(past: [Utterance], person: Person) -> Bool {

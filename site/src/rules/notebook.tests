@@ -210,3 +210,30 @@ test "once you've heard a story's end, each Pick it up brings the first phrase t
     expect filled.is_finished(person)
   }
 }
+
+test "a gap's phrase that was cut off is picked up where it was resumed" {
+  notes = notes_on(replay([7000], end_of_night), dozes: [Doze { from: 8000, until: 50_000 }])
+  expect seat_of(notes, :pomfret)
+    == Seat { presses: [7000], at: 27_745, dozes: [Doze { from: 8000, until: 27_745 }] }
+}
+
+// Mr. Pomfret's thirteenth phrase begins at 244.737, and is the only one that's dozed through.
+const presses_close_to_a_gap: List<Int> = [
+  11_443, 29_380, 85_957, 112_357, 146_984, 161_055, 187_265, 213_295, 242_367,
+]
+
+fn close_to_a_gap() -> Notebook {
+  night = replay(presses_close_to_a_gap, end_of_night)
+  notes_on(night, dozes: [Doze { from: 245_000, until: 247_100 }])
+}
+
+test "a press less than 2.5 seconds before the gap is kept, and you come back just after it" {
+  expect seat_of(close_to_a_gap(), :pomfret)
+    == Seat { presses: presses_close_to_a_gap, at: 242_368 }
+}
+
+test "a bookmark that was saved without its night keeps its old place if the gap comes after that" {
+  var notebook = close_to_a_gap()
+  if edit notebook.bookmarks.get(:pomfret) is some(mark) { mark.night = none }
+  expect seat_of(notebook, :pomfret) == notebook.bookmarks.get(:pomfret)?.seat
+}

@@ -5,13 +5,40 @@ import ./doze { Doze, dozes_before, was_awake }
 import ./journey { Journey, replay }
 import ./mind { Mind }
 
-// Going back to a thought gives you this long to find your bearings.
+// Going back to a thought or a phrase gives you this long to find your bearings.
 pub const run_up = 2500
 
 pub data Seat { presses: List<Int>, at: Int, dozes: List<Doze> = [] }
 pub Seat is Json
 
 pub fn Seat.night(self) -> Journey { replay(@presses, @at) }
+
+// The night as it was at that time.
+pub fn seat_at(at: Int, presses: [Int], dozes: [Doze]) -> Seat {
+  claim result.at == at and result.presses == presses.filter(press => press < at)
+  claim result.keeps_the_dozes(dozes)
+
+  Seat { presses: presses.filter(press => press < at), at, dozes: dozes_before(dozes, at) }
+}
+
+// Just before a phrase that began at `start`. It drops no press that the phrase could depend on.
+pub fn Seat.leading_to(self, start: Int) -> Seat {
+  claim result.leads_to(start, self)
+
+  presses = @presses.filter(press => press < start)
+  at = if presses.max() is some(last) { max(start - run_up, last + 1) } else { start - run_up }
+  Seat { presses, at, dozes: dozes_before(@dozes, at) }
+}
+
+// It's 2.5 seconds before `start`, or just after the last press before that if that's later. It has
+// every press that the night had before `start`, and no others.
+pub spec fn Seat.leads_to(self, start: Int, night: Seat) -> Bool {
+  start - 2500 <= @at <= start
+    and (@at == start - 2500 or @presses.has(@at - 1))
+    and (every press in @presses { press < @at })
+    and @presses == night.presses.filter(press => press < start)
+    and @keeps_the_dozes(night.dozes)
+}
 
 // Just before the last thought that had come by that time, with only the presses before then.
 pub fn seat_before_last_thought(journey: Journey, dozes: [Doze], by_time: Int) -> Seat {
@@ -23,8 +50,7 @@ pub fn seat_before_last_thought(journey: Journey, dozes: [Doze], by_time: Int) -
   if journey.mind.held is some(held) { times.push(held.since) }
   since = times.filter(time => time <= by_time).max()
     else panic("a thought comes as the night's first phrase ends")
-  at = since - run_up
-  Seat { presses: journey.presses.filter(press => press < at), at, dozes: dozes_before(dozes, at) }
+  seat_at(since - run_up, journey.presses, dozes)
 }
 
 // Up to this seat you were asleep just when you had been, and after it you're awake.
