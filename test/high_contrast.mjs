@@ -94,11 +94,11 @@ async function look(name) {
     const picture = await createImageBitmap(new Blob([Uint8Array.from(atob(data), (it) => it.charCodeAt())]));
     const context = new OffscreenCanvas(picture.width, picture.height).getContext("2d");
     context.drawImage(picture, 0, 0);
-    const light = (x, y) => {
-      const [r, g, b] = [...context.getImageData(x, y, 1, 1).data].map((it) => (it / 255) ** 2.2);
-      return 0.2126 * r + 0.7152 * g + 0.0722 * b + 0.05;
-    };
-    window.standsOut = (x, y) => Math.max(light(x, y) / light(0, 0), light(0, 0) / light(x, y)) >= 3;
+    const light = (color) => [0.2126, 0.7152, 0.0722]
+      .reduce((sum, weight, at) => sum + weight * (color[at] / 255) ** 2.2, 0.05);
+    const pixel = (x, y) => context.getImageData(x, y, 1, 1).data;
+    window.contrasts = (one, other) => Math.max(light(one) / light(other), light(other) / light(one)) >= 3;
+    window.standsOut = (x, y) => contrasts(pixel(x, y), pixel(0, 0));
   }, data);
 }
 
@@ -117,6 +117,34 @@ const trainAt = () => inPage(() => {
   for (let x = from.right + 2; x < to.left - 2; x++) if (standsOut(x, from.top + 1)) found.push(x);
   return found.length < 10 ? -1 : (found[found.length >> 1] - from.left - 4) / (to.left - from.left);
 });
+
+// Each bar, dot and line of the ride that's painted in ordinary colors and can't be told from the page in forced
+// ones. The picture has a background of its own.
+async function vanishing(theme) {
+  await useTheme(theme, "none");
+  await inPage(() => {
+    window.paintOf = ([element, part]) => {
+      const style = getComputedStyle(element, part);
+      if (element instanceof SVGGeometryElement) return [style.stroke, style.fill];
+      return [style.backgroundColor, style.outlineStyle === "none" ? "none" : style.outlineColor];
+    };
+    const isThin = (it) => it instanceof SVGGeometryElement || it.getBoundingClientRect().height <= 16;
+    window.shapes = [...document.querySelectorAll(".page :not(.compartment *, button *)")]
+      .flatMap((it) => isThin(it) ? [[it], [it, "::before"], [it, "::after"]] : [])
+      .filter(([it, part]) => !part || getComputedStyle(it, part).content === '""')
+      .filter((shape) => paintOf(shape).some((color) => color.startsWith("rgb(")));
+  });
+  await useTheme(theme);
+  return inPage(() => {
+    const page = getComputedStyle(document.body).backgroundColor;
+    const channels = (color) => color.match(/[\d.]+/g).map(Number);
+    const shows = (color) => color !== "none" && (channels(color)[3] ?? 1) > 0.5
+      && contrasts(channels(color), channels(page));
+    const name = ([it, part]) => `${it.parentElement.classList[0] ?? ""} ${it.tagName} ${it.classList[0] ?? part ?? ""}`;
+    if (shapes.length < 20) return ["all that there is to look at"];
+    return [...new Set(shapes.filter((it) => !paintOf(it).some(shows)).map((it) => name(it).trim()))];
+  });
+}
 
 const faults = [];
 function expectAbout(what, seen, wanted) {
@@ -143,6 +171,7 @@ try {
     expectAbout(`${theme}: Mr. Pomfret's bar`, await filled(".voice-pomfret .story-bar", 2.5), 0.2);
     expectAbout(`${theme}: Teo's bar`, await filled(".voice-teo .story-bar", 2.5), 0);
     expectAbout(`${theme}: the train`, await trainAt(), 0.43);
+    for (const shape of await vanishing(theme)) faults.push(`${theme}: ${shape} vanishes`);
   }
 } finally {
   server.close();
