@@ -59,6 +59,7 @@ function takeOverTheClock() {
   let now = 0;
   window.requestAnimationFrame = (callback) => frame(() => callback(now));
   window.ride = async (until) => {
+    while (!document.querySelector("#speak")) await new Promise(frame);
     for (let i = 0; i < 3; i++) await new Promise(frame);
     while (now < until) {
       now = Math.min(now + 200, until);

@@ -54,3 +54,8 @@
   .tag { gap: 2px; padding: 2px }
   .tag b { font-size: min(0.88rem, 4vw) }
 }
+
+@media (forced-colors: active) {
+  .story-bar { outline: 1px solid CanvasText }
+  .story-bar span { background: CanvasText }
+}

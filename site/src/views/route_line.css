@@ -43,3 +43,9 @@ time { opacity: 0.75 }
 }
 
 @media (max-width: 359px) { .route { margin: 0 14px 0 28px } }
+
+@media (forced-colors: active) {
+  .track { background: GrayText }
+  .track span, .track span::after, li.passed { background: CanvasText }
+  li { outline: 1px solid CanvasText }
+}

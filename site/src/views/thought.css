@@ -83,3 +83,9 @@
   .mind > .verdict:has(.advice) { font-size: 0.84rem }
   .speak { width: 6rem }
 }
+
+/* Forced colors wipe out any background that isn't one of the system's. */
+@media (forced-colors: active) {
+  .thought { outline: 1px solid CanvasText }
+  .freshness, .fading .freshness { background: CanvasText }
+}
