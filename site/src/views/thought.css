@@ -52,7 +52,10 @@
 .speak kbd { border: 0; background: none; box-shadow: none; color: inherit; font: 0.72rem var(--font-sans) }
 .speak[aria-disabled="true"] { background: var(--panel); color: var(--dim); opacity: 1 }
 
-@keyframes occur { from { opacity: 0; transform: translateY(8px) } }
+@keyframes occur { from { opacity: 0; transform: translateY(var(--rise, 8px)) } }
+
+/* From any lower, it would start below a phone's screen, and let the ride scroll for a moment. */
+@media (max-width: 700px), (max-height: 520px) { .thought { --rise: 4px } }
 
 @media (max-width: 700px) {
   .thought-bar { gap: 8px; margin-top: auto }
