@@ -17,7 +17,7 @@ const server = createServer((request, response) => {
   } catch {
     response.writeHead(404).end();
   }
-}).listen(process.env.PORT, "127.0.0.1");
+}).listen(0, "127.0.0.1");
 
 // It opens nothing but this page, and its sandbox can't start in most containers.
 const profile = mkdtempSync(join(tmpdir(), "edgewise-"));
@@ -161,7 +161,7 @@ try {
 
   for (const theme of ["light", "dark"]) {
     await useTheme(theme);
-    await send("Page.navigate", { url: `http://127.0.0.1:${process.env.PORT}/` });
+    await send("Page.navigate", { url: `http://127.0.0.1:${server.address().port}/` });
     await click("Take your seat");
     await ride(6700);
     await look(`contrast-${theme}-fresh`);
