@@ -25,6 +25,19 @@ test "there's no seat to go back to until you've taken one" {
   expect tab.is_focused("Back to your seat") and tab.is_visible("You last left Marlow Cross")
 }
 
+test "the welcome doesn't say that you left a station until the train has pulled out of it" {
+  tab = take_seat(frame_rate: 5)
+  wait(58s)
+  tab.press("p")
+  tab.reload()
+  expect tab.is_visible("You last left Marlow Cross")
+  tab.click("Back to your seat")
+  wait(2s)
+  tab.press("p")
+  tab.reload()
+  expect tab.is_visible("You last left Brack")
+}
+
 test "a press that's waiting for a last word outlasts a reload" {
   tab = open_tab("/")
   tab.set_frame_rate(10)

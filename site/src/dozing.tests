@@ -44,6 +44,18 @@ test "the voice stops, and the next is the captain's, after the station" {
   ) == [("Captain Ruane", 624)]
 }
 
+test "with slower talk, you wake at the same moment and ride on at the slower pace" {
+  tab = open_tab("/")
+  tab.set_frame_rate(10)
+  tab.click("Slower talk")
+  tab.click("Take your seat")
+  wait(4s)
+  tab.press("d")
+  expect clock(tab) == "54.7"
+  wait(10s)
+  expect clock(tab) == "61.7"
+}
+
 test "thoughts go stale meanwhile, and Try again goes back to one" {
   tab = ride_again()
   wait(4s)

@@ -60,3 +60,44 @@ test "what another tab overwrites, as it may in a race, is put back" {
   tab.close()
   expect noted(open_tab("/")) == ([3, 0, 0, 0, 0], 0)
 }
+
+// What a press at 7.0, a doze at 8.0 and a pause at 85.9 leave saved. People have text like this in
+// their browsers, so it has to go on opening whatever the fields are called in the code.
+const dozed = `"dozes":[{"from":8000,"until":55919}]`
+
+const night_as_saved =
+  `{"edition":1803891600000,"seat":{"presses":[7000],"at":85900,` + dozed + "}}"
+
+const notebook_as_saved = `{"edition":0,"begun_at":1803891600000,"bookmarks":[`
+  + `["pomfret",{"phrases":1,"reached_at":5587,"seat":{"presses":[],"at":3087,"dozes":[]},`
+  + `"night":{"presses":[],"at":5587,"dozes":[]}}],`
+  + `["captain",{"phrases":3,"reached_at":76133,"seat":{"presses":[7000],"at":70911,`
+  + dozed
+  + `},"night":{"presses":[7000],"at":76133,`
+  + dozed
+  + `}}]],"gaps":[],"connections":[]}`
+
+test "a night with a press and a doze is saved as the same text as ever" {
+  tab = take_seat()
+  ride(tab, [7000], until: 8000)
+  tab.press("d")
+  ride(tab, [], from: 55_919, until: 85_900)
+  tab.press("p")
+  expect tab.stored(:local, "edgewise.night") == night_as_saved
+  expect tab.stored(:local, "edgewise.notebook") == notebook_as_saved
+}
+
+test "a saved night with a press and a doze opens whole, with its seat and both its bookmarks" {
+  tab = open_tab("/")
+  tab.store(:local, "edgewise.notebook", notebook_as_saved)
+  tab.store(:local, "edgewise.night", night_as_saved)
+  tab.reload()
+  expect tab.count(css(".trouble")) == 0 and noted(tab) == ([1, 0, 3, 0, 0], 0)
+  (steps, time) = each<(List<Text>, Text)>(
+    (["Back to your seat"], "85.9"),
+    (["Notebook", "Pick it up: The Green Piano"], "3.1"),
+    (["Notebook", "Pick it up: The Fog"], "70.9"),
+  )
+  for step in steps { tab.click(step) }
+  expect clock(tab) == time
+}

@@ -120,6 +120,17 @@ test "a tab in which you once forgot everything takes nothing that you've heard 
   }
 }
 
+test "clearing the data takes the notebook and the night from a tab that's awake, which starts afresh" {
+  var browser = Browser {}
+  tab = browser.open()
+  browser.ride(tab, 13s)
+  browser.clear()
+  expect tab.is_visible("Take your seat") and not tab.is_visible("Back to your seat")
+  expect noted(tab) == ([0, 0, 0, 0, 0], 0)
+  browser.ride(tab, 6s)
+  expect noted(tab) == ([1, 0, 0, 0, 0], 0)
+}
+
 // How long it takes to hear none, one, two or three phrases of The Green Piano.
 const rides: List<Duration> = [1s, 6s, 9500ms, 12s]
 

@@ -32,6 +32,15 @@ test "it has the phrase that was finished, and nothing of the one that was cut o
   ]
 }
 
+test "a story that's cut off in its first phrase has its title in the ending, and not in the notebook" {
+  set_time_limit(120s)
+  tab = ride_to_the_end([84_200, 103_800])
+  expect tab.texts(css(".story.voice-teo :is(h3, p)"))
+    == ["The Wrong Note", "Cut off in the very first phrase."]
+  tab.click("Notebook")
+  expect tab.texts(css(".entry.voice-teo")) == ["Teo {lead(:teo)}"]
+}
+
 test "the night stays paused while you read, and the keys take you in and out" {
   tab = take_seat()
   wait(7s)

@@ -1,5 +1,5 @@
 import test_tabs { BrowserTab, becomes_true, css, open_blank_tab, wait }
-import ../driver { Silent, caption, take_seat, verdict }
+import ../driver { Silent, caption, ride, take_seat, verdict }
 import ../rules/journey { replay }
 import ../rules/utterance { Part, Utterance }
 import ../sound/loudspeaker { Loudspeaker }
@@ -24,6 +24,30 @@ test "a thought says whom it might set off" {
   wait(7s)
   expect tab.texts(css(".thought small"))
     == ["It might set off Teo · Speak when you hear a voice fall."]
+}
+
+test "a thought says when the story of whoever it might set off has been told" {
+  tab = take_seat(frame_rate: 5)
+  ride(tab, [187_700], until: 198_000)
+  expect tab.texts(css(".thought q")) == ["Never trust a salesman."]
+  expect tab.texts(css(".thought small")) == ["It might set off Mr. Pomfret"]
+  wait(3s)
+  expect tab.texts(css(".thought small")) == ["It might set off Mr. Pomfret, whose story is told"]
+}
+
+test "once all fifteen thoughts are said, a press does nothing and the last verdict stays" {
+  set_time_limit(120s)
+  tab = take_seat(frame_rate: 5)
+  prompt_presses: List<Int> = [
+    10_900, 25_400, 38_600, 51_500, 74_700, 89_700, 102_800, 116_500, 129_200, 152_100, 165_700,
+    182_600, 193_100, 225_400, 237_800,
+  ]
+  ride(tab, prompt_presses + [300_000], until: 301_000)
+  expect verdict(tab)
+    == "A change of subject, toward the quiet one. It followed “and I landed forty-two.”"
+  ride(tab, [], from: 301_000)
+  tab.click("Your timing")
+  expect tab.count(css(".moments li")) == 15 and tab.count(css(".moments .unsaid")) == 0
 }
 
 test "letting go of the Speak button doesn't blurt out a thought that came while it was down" {
