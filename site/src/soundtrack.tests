@@ -80,7 +80,8 @@ test "however frames are dropped, the night keeps time with the voice, and skips
   expect voiced() == replay([], 60_000).record.said[..begun].map(it => it.text())
 }
 
-test "a press between two late frames is taken by what the voice was doing just then" {
+// Each wait ends with a frame, just before the press. game.tests has a press between two frames.
+test "a press just after a late frame is taken by what the voice was doing just then" {
   press = 9200 + 200 * each(0..13)
   tab = take_seat()
   wait(9100ms)
