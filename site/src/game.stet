@@ -1,10 +1,10 @@
 // The page's state: the journey, and the clock that drives it.
-import ./memory
-import ./rules/doze { Doze, doze_off, dozes_before }
-import ./rules/journey { Journey }
+import ./memory { LastNight }
+import ./rules/cast { Person }
 import ./rules/melody { Melody }
 import ./rules/mind { Spent }
-import ./rules/seat { Seat, run_up }
+import ./rules/night { Night }
+import ./rules/seat { Seat, start_of_night }
 import ./rules/utterance { Utterance }
 import ./settings
 import ./sound/loudspeaker { Loudspeaker }
@@ -18,40 +18,36 @@ const longest_frame = 250.0
 // A reload loses no more of the night than this, which is under a second at either pace.
 const keep_every = 500
 
-pub var phase = Phase.boarding
-pub var journey = Journey()
-pub var dozes: List<Doze> = []
+// What's drawn behind the welcome. It's never ridden, so its date doesn't matter.
+const no_night = Night(start_of_night, 0)
 
-// The notebook's date when this night began.
-var date = 0
+pub var phase = Phase.boarding
+var night = no_night
 
 // The journey's time with its fraction, and when the browser's clock was last read for it.
 var exact_time = 0.0
 var read_at: F64? = none
 
+pub live journey = @night.journey
+pub live dozes = @night.dozes
 pub live now = @journey.now
 pub live speaking: Utterance? = @journey.speaking()
 pub live melody: Melody? = @speaking.map(said => Melody(said))
 pub live can_doze = @phase is :riding | :paused and @journey.train.arrival is none
 
-pub fn board() {
-  @journey = Journey()
-  @dozes = []
-  @date = memory.date_of_a_new_night()
-  ride_on()
+pub fn board() { ride_from(start_of_night, memory.date_of_a_new_night()) }
+
+pub fn try_again(thought: Spent) { ride_from(@night.seat_before(thought), @night.notebook_date) }
+
+pub fn back_to_your_seat(last: LastNight) { ride_from(last.seat, last.date) }
+
+pub fn pick_up(person: Person) {
+  seat = memory.notebook.way_back(person) else return
+  ride_from(seat, memory.notebook.date())
 }
 
-// Puts the night back to just before you had this thought.
-pub fn go_back_to(thought: Spent) {
-  @journey = @journey.rewound_to(thought.since - run_up)
-  @dozes = dozes_before(@dozes, @journey.now)
-  ride_on()
-}
-
-pub fn return_to(seat: Seat, date_of_night: Int) {
-  @journey = seat.night()
-  @dozes = seat.dozes
-  @date = date_of_night
+fn ride_from(seat: Seat, notebook_date: Int) {
+  @night = Night(seat, notebook_date)
   ride_on()
 }
 
@@ -59,9 +55,9 @@ pub fn ride_on() {
   Loudspeaker.switch_on()
   Loudspeaker.hush()
   Loudspeaker.set_muted(settings.is_muted)
-  @exact_time = F64(@journey.now)
+  @exact_time = F64(@night.journey.now)
   @read_at = none
-  @phase = if @journey.is_over() { :arrived } else { :riding }
+  @phase = if @night.journey.is_over() { :arrived } else { :riding }
   keep()
 }
 
@@ -72,7 +68,7 @@ pub fn pause() {
 }
 
 fn keep() {
-  memory.keep(@journey, @dozes, @date)
+  memory.keep(@night)
   settings.save_again_if_needed()
 }
 
@@ -80,16 +76,16 @@ fn keep() {
 pub fn speak(time_stamp: F64) {
   if @phase != :riding { return }
   catch_up(time_stamp)
-  @journey.speak()
+  @night.journey.speak()
   keep()
 }
 
 // You've heard whatever ended between the last frame and the press.
 pub fn doze(time_stamp: F64) {
   if not @can_doze { return }
-  shown = @journey.train.station()
+  shown = @night.journey.train.station()
   if @phase == :riding { catch_up(time_stamp) }
-  @dozes.push(doze_off(edit @journey, shown))
+  @night.doze(shown)
   ride_on()
   @read_at = time_stamp
 }
@@ -101,19 +97,19 @@ fn catch_up(time_stamp: F64) {
   left_to_hear = @speaking.map(said => said.end - @now) else 0
   @exact_time += min(gap * settings.pace, max(longest_frame * settings.pace, F64(left_to_hear)))
   before = milestone()
-  @journey.advance_to(@exact_time.to_int() else panic("a time stamp is finite"))
+  @night.journey.advance_to(@exact_time.to_int() else panic("a time stamp is finite"))
   if milestone() != before { keep() }
 }
 
 // It changes whenever time alone has brought something to keep.
 fn milestone() -> (Int, Int, Bool) {
-  (@journey.record.said.size, @now / keep_every, @journey.is_over())
+  (@night.journey.record.said.size, @night.journey.now / keep_every, @night.journey.is_over())
 }
 
 task ride {
   run while @phase == :riding
 
-  while not @journey.is_over() { catch_up(await Window.next_frame()) }
+  while not @night.journey.is_over() { catch_up(await Window.next_frame()) }
   @phase = :arrived
 }
 
@@ -128,10 +124,9 @@ task pause_when_hidden {
 // Forgetting everything drops the night in every tab, since its words would get back in the
 // notebook.
 task drop_forgotten_night {
-  run while @phase != :boarding and @date < memory.notebook.forgotten_at
+  run while @phase != :boarding and @night.notebook_date < memory.notebook.forgotten_at
 
   Loudspeaker.hush()
-  @journey = Journey()
-  @dozes = []
+  @night = no_night
   @phase = :boarding
 }

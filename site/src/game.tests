@@ -4,7 +4,7 @@ import page { FakeStorage }
 import runs
 import ui_model
 import ./driver { Silent }
-import ./rules/journey { replay }
+import ./rules/journey { Journey, replay }
 
 with Loudspeaker = Silent {}, Storage = FakeStorage()
 

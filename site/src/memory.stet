@@ -1,8 +1,7 @@
 // What outlasts a night, kept in this browser.
 import json { Json }
 import storage
-import ./rules/doze { Doze }
-import ./rules/journey { Journey }
+import ./rules/night { Night }
 import ./rules/notebook { Notebook, notes_on }
 import ./rules/seat { Seat }
 import ./unreadable { set_aside, was_set_aside }
@@ -46,12 +45,11 @@ pub fn date_of_a_new_night() -> Int {
   @notebook.date_of_a_new_night(Clock.now().ms())
 }
 
-pub fn keep(journey: Journey, dozes: [Doze], date: Int) {
-  @notebook.add(notes_on(journey, dozes: dozes, date: date))
+pub fn keep(night: Night) {
+  @notebook.add(notes_on(night.journey, dozes: night.dozes, date: night.notebook_date))
   save_notebook()
-  if date < @notebook.forgotten_at { return }
-  latest = Seat { presses: journey.presses, at: journey.now, dozes }
-  @saved_night.set(LastNight { date, seat: latest })
+  if night.notebook_date < @notebook.forgotten_at { return }
+  @saved_night.set(LastNight { date: night.notebook_date, seat: night.seat() })
 }
 
 pub fn forget_everything() {

@@ -258,11 +258,6 @@ pub fn Journey.speak(edit self) {
   @next = begin_remark(edit @mind, @record, @train.leg, @now)
 }
 
-// The same night, as it was at an earlier time.
-pub fn Journey.rewound_to(self, time: Int) -> Journey {
-  replay(@presses.filter(press => press < time), time)
-}
-
 pub fn replay(presses: [Int], until: Int) -> Journey {
   var journey = Journey()
   for press in presses {

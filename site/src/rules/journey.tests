@@ -6,7 +6,9 @@
 import ../script/stories { story }
 import ./cast { passengers }
 import ./mind { Spent }
-import ./nights { Gap, best_night, drawn_night, end_of_night, late_thought_night, times }
+import ./night { Night }
+import ./nights { Gap, best_night, drawn_night, end_of_night, late_thought_night, rewound, times }
+import ./seat { seat_at }
 
 fn texts(journey: Journey) -> List<Text> {
   journey.record.said.map(
@@ -120,7 +122,7 @@ test "the frame rate makes no difference, and a rewound night is as it was" (
   }
 
   expect night == replay(night.presses, night.now)
-  expect night.rewound_to(earlier.now) == earlier
+  expect seat_at(earlier.now, night.presses, []).night() == earlier
 }
 
 // The silence after which someone who was cut off goes on, unless the floor is somebody else's.
@@ -143,7 +145,7 @@ test "whenever there's room, someone who was cut off takes it" (seed: u32) {
       }
 
       if silence < room_for(person) { continue }
-      if night.rewound_to(next.start - 1).favorite is some(other) and other != person {
+      if rewound(night, next.start - 1).favorite is some(other) and other != person {
         expect silence <= 3200
       } else {
         // If several were cut off, only one of them can have it.
@@ -174,11 +176,13 @@ test "whoever you answer or set off is the next to speak, unless they're shy or 
 test "a night that gets well into the stories also ends, and going back restores it" (seed: u32) {
   night = drawn_night(seed)
   expect night.is_over() and night.now <= end_of_night
-  expect night.rewound_to(night.now) == night
+  ridden = Night { journey: night, dozes: [], notebook_date: 0 }
+  expect ridden.seat().night() == night and rewound(night, night.now) == night
 
   // Going back to a thought and pressing as you did before gives the same night.
   thought = night.mind.spent[Int(seed) % night.mind.spent.size]
-  var again = night.rewound_to(thought.since - 2500)
+  var again = ridden.seat_before(thought).night()
+  expect again == rewound(night, thought.since - 2500)
   expect again.mind.spent.all(it => it.id != thought.id)
   for press in night.presses[again.presses.size..] {
     again.advance_to(press)
@@ -215,7 +219,7 @@ test "going straight to the next station gives the night that sitting there woul
 
   // Just after a press, it may be waiting for a last word.
   for time in [Int(seed) % whole.now] + whole.presses.map(press => press + 1) {
-    var skipped = whole.rewound_to(time), sat = copy skipped
+    var skipped = rewound(whole, time), sat = copy skipped
     skipped.advance_to_next_station()
     station = sat.train.station()
     if station == :skerry { continue }

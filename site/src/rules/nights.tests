@@ -20,6 +20,11 @@ pub const late_upright_night: List<Int> = [8200, 32_800, 52_500]
 // You turn the subject to the quiet passenger, and Mr. Pomfret gets in ahead of her at 248.32.
 pub const thwarted_night: List<Int> = [7000, 245_700]
 
+// The same night, as it was at an earlier time. It's a model of going back, and so uses no seat.
+pub fn rewound(night: Journey, time: Int) -> Journey {
+  replay(night.presses.filter(press => press < time), time)
+}
+
 // The gap between one press and the next.
 pub type Gap = Int where 0 <= it <= 30
 

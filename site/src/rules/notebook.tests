@@ -1,7 +1,7 @@
 import random
 import ./doze { dozes_before }
 import ./journey { replay }
-import ./nights { best_night, drawn_night, end_of_night }
+import ./nights { best_night, drawn_night, end_of_night, rewound }
 import ./phrase { Phrase }
 
 fn notebook_of(nights: [Journey]) -> Notebook {
@@ -62,7 +62,7 @@ test "on an exact tie, the night that's already kept stays" {
 test "over several abandoned nights, it has just what was heard out, and knows the way back" (
   seeds: [u32; 3],
 ) {
-  nights = seeds.map(seed => drawn_night(seed).rewound_to(Int(seed) % end_of_night))
+  nights = seeds.map(seed => rewound(drawn_night(seed), Int(seed) % end_of_night))
   notebook = notebook_of(nights)
   heard = nights.flat_map(night => night.record.said.filter(it => not it.is_cut))
   texts = Set.of(heard.map(it => (it.speaker(), it.line.phrase.text)))
@@ -79,9 +79,9 @@ test "over several abandoned nights, it has just what was heard out, and knows t
         .min_by(it => it.end)
       else panic("it was heard")
     night = nights.first_where(it => it.record.said.has(earliest)) else panic("on some night")
-    mind = night.rewound_to(earliest.end).mind
+    mind = rewound(night, earliest.end).mind
     since = mind.held?.since else (mind.spent.last()?.since else panic("a thought had come"))
-    expect seat_of(notebook, person).night() == night.rewound_to(since - 2500)
+    expect seat_of(notebook, person).night() == rewound(night, since - 2500)
   }
 }
 
@@ -140,7 +140,7 @@ test "over several nights with dozes, it has just what you were awake for, howev
     (night, dozes) = ride_and_doze(seed, edit heard)
     notebook.add(notes_on(night, dozes: dozes))
     time = Int(seed) % night.now
-    notebook.add(notes_on(night.rewound_to(time), dozes: dozes_before(dozes, time)))
+    notebook.add(notes_on(rewound(night, time), dozes: dozes_before(dozes, time)))
     for _, mark in copy notebook.bookmarks {
       notebook.add(notes_on(mark.seat.night(), dozes: mark.seat.dozes))
     }

@@ -11,6 +11,8 @@ pub const run_up = 2500
 pub data Seat { presses: List<Int>, at: Int, dozes: List<Doze> = [] }
 pub Seat is Json
 
+pub const start_of_night = Seat { presses: [], at: 0 }
+
 pub fn Seat.night(self) -> Journey { replay(@presses, @at) }
 
 // The night as it was at that time.

@@ -61,11 +61,6 @@ view NotebookDialog(on.close) {
   </Overlay>
 }
 
-fn pick_up(person: Person) {
-  seat = memory.notebook.way_back(person) else return
-  game.return_to(seat, memory.notebook.date())
-}
-
 view Entry(person: Person) {
   live is_finished = memory.notebook.is_finished(person)
 
@@ -84,7 +79,7 @@ view Entry(person: Person) {
         }
       </p>
       if not @is_finished {
-        <button aria-label="Pick it up: {title}" on.click={pick_up(person)}>
+        <button aria-label="Pick it up: {title}" on.click={game.pick_up(person)}>
           <Icon name={icons.bookmark}/>
           "Pick it up"
         </button>

@@ -30,7 +30,7 @@ pub view Timing() {
       <li>
         <q class.unsaid={spent.ending != :said}>{thoughts[spent.id].text}</q>
         <Verdict spent={spent} is_in_review={true}/>
-        <button aria-label="Try again: {thoughts[spent.id].text}" on.click={game.go_back_to(spent)}>
+        <button aria-label="Try again: {thoughts[spent.id].text}" on.click={game.try_again(spent)}>
           <Icon name={icons.rotate_ccw}/>
           "Try again"
         </button>

@@ -49,7 +49,7 @@ view WayBack(last: LastNight) {
       class="primary large"
       autofocus
       aria-describedby="last-left"
-      on.click={game.return_to(last.seat, last.date)}
+      on.click={game.back_to_your_seat(last)}
     >
       "Back to your seat"
     </button>
