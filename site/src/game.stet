@@ -39,7 +39,7 @@ pub fn board() { ride_from(start_of_night, memory.date_of_a_new_night()) }
 
 pub fn try_again(thought: Spent) { ride_from(@night.seat_before(thought), @night.notebook_date) }
 
-pub fn back_to_your_seat(last: LastNight) { ride_from(last.seat, last.date) }
+pub fn back_to_your_seat(last: LastNight) { ride_from(last.seat, last.notebook_date) }
 
 pub fn pick_up(person: Person) {
   seat = memory.notebook.way_back(person) else return
@@ -124,7 +124,7 @@ task pause_when_hidden {
 // Forgetting everything drops the night in every tab, since its words would get back in the
 // notebook.
 task drop_forgotten_night {
-  run while @phase != :boarding and @night.notebook_date < memory.notebook.forgotten_at
+  run while @phase != :boarding and memory.notebook.has_forgotten(@night.notebook_date)
 
   Loudspeaker.hush()
   @night = no_night

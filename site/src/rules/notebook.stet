@@ -21,32 +21,40 @@ pub data Gap { teller: Person, place: Int }
 pub Gap is Json
 
 // A story is told in order, so you've heard every phrase up to its bookmark, apart from the gaps.
-//
-// `forgotten_at` is when you last forgot everything, as far as this copy knows, and `begun_at` is
-// when you first rode after that, if you have. Both are milliseconds by the device's clock. One
-// that was saved without them has a count of forgettings and 0, which read as long ago.
 pub type Notebook {
-  pub readonly forgotten_at: Int,
-  pub readonly begun_at: Int? = 0,
+  // When you last forgot everything, as far as this copy knows.
+  forgotten_at: Int,
+  // When you first rode after that, if you have.
+  begun_at: Int? = 0,
   pub readonly bookmarks: Map<Person, Bookmark>,
   pub readonly gaps: List<Gap> = [],
   pub readonly connections: List<Connection>,
 }
   claim every person, mark in @bookmarks { 1 <= mark.phrases <= story(person).size }
 
+// "edition" is the name in people's browsers, from when that field was a count of forgettings. Such
+// a count reads as a time long ago, and so does a `begun_at` that's missing.
 pub Notebook is Json { forgotten_at as "edition" }
 
-pub fn Notebook.new(forgotten_at: Int = 0) -> Notebook {
-  claim result.forgotten_at == forgotten_at and result.begun_at is none
+pub fn Notebook.new() -> Notebook {
+  claim result.forgotten_at == 0 and result.begun_at is none
   claim result.bookmarks.is_empty() and result.connections.is_empty()
 
-  Notebook { forgotten_at, begun_at: none, bookmarks: Map(), connections: [] }
+  Notebook { forgotten_at: 0, begun_at: none, bookmarks: Map(), connections: [] }
 }
 
-// Nothing in it was heard before this time.
+// Forgetting goes by dates, since a tab may sleep through it and wake with the old notebook. A
+// notebook's date is when you first rode with it, or until then when you last forgot, in
+// milliseconds by the device's clock. Whatever is dated before a forgetting goes whole.
 pub fn Notebook.date(self) -> Int { max(@forgotten_at, @begun_at else @forgotten_at) }
 
-// A night is as old as the notebook that it adds to, so the two are forgotten together.
+pub fn Notebook.date_if_begun(self) -> Int? {
+  if @begun_at is none { none } else { @date() }
+}
+
+// Whether a notebook with this date, and each night that adds to it, is one that you've forgotten.
+pub fn Notebook.has_forgotten(self, date: Int) -> Bool { date < @forgotten_at }
+
 pub fn Notebook.date_of_a_new_night(self, now: Int) -> Int {
   // No forgetting that's already past takes it, even if the clock has been put back.
   claim result >= @forgotten_at
@@ -55,14 +63,28 @@ pub fn Notebook.date_of_a_new_night(self, now: Int) -> Int {
   max(@forgotten_at, @begun_at else now)
 }
 
-pub fn Notebook.forget(edit self, now: Int) {
+pub fn Notebook.forget_everything(edit self, now: Int) {
   claim @bookmarks.is_empty() and @connections.is_empty() and @begun_at is none
 
   // It takes this notebook even if the clock has been put back, and otherwise nothing from later.
   claim @forgotten_at > old @date() and @forgotten_at >= now
   claim if now > old @date() { @forgotten_at == now }
 
-  self = Notebook(forgotten_at: max(now, @date() + 1))
+  @forget_up_to(max(now - 1, @date()))
+}
+
+// Forgets any notebook with this date or an earlier one, which may or may not include this one.
+pub fn Notebook.forget_up_to(edit self, date: Int) {
+  claim @forgotten_at == max(old @forgotten_at, date + 1)
+  claim if old @date() <= date {
+    @bookmarks.is_empty() and @gaps.is_empty() and @connections.is_empty() and @begun_at is none
+  } else {
+    identical(self, Notebook { ..old self, forgotten_at: @forgotten_at })
+  }
+
+  forgotten_at = max(@forgotten_at, date + 1)
+  if @date() <= date { self = Notebook() }
+  @forgotten_at = forgotten_at
 }
 
 pub fn Notebook.place(self, person: Person) -> Int { @bookmarks.get(person)?.phrases else 0 }
@@ -258,8 +280,8 @@ pub fn Notebook.add(edit self, other: Notebook) {
       }
   }
 
-  if other.date() < @forgotten_at { return }
-  if @date() < other.forgotten_at {
+  if @has_forgotten(other.date()) { return }
+  if other.has_forgotten(@date()) {
     self = other
     return
   }

@@ -200,7 +200,7 @@ const small_screens: List<(Int, Int)> = [
 fn board_by_touch(seat: Seat = Seat { presses: [], at: 0 }) -> BrowserTab {
   tab = open_blank_tab()
   tab.add_touch_screen()
-  tab.store(:local, "edgewise.night", json.encode(LastNight { date: 0, seat }))
+  tab.store(:local, "edgewise.night", json.encode(LastNight { notebook_date: 0, seat }))
   tab.visit("/")
   tab.set_frame_rate(5)
   tab.tap("Back to your seat")
