@@ -3,7 +3,7 @@ import json
 import test_tabs { BrowserTab, css, open_blank_tab, open_tab, role, wait }
 import ./driver { Silent, clock, ride, ride_to_the_end, take_seat, verdict }
 import ./rules/journey { replay }
-import ./rules/nights { end_of_night }
+import ./rules/nights { end_of_night, ridden }
 import ./rules/notebook { notes_on }
 import ./sound/loudspeaker { Loudspeaker }
 
@@ -12,8 +12,8 @@ with test_tabs, Loudspeaker = Silent {}
 // Chooses Ride again with what two nights leave saved, one with no press and one with a press at
 // 11.2.
 fn third_night(tab: BrowserTab) {
-  var notes = notes_on(replay([], end_of_night))
-  notes.add(notes_on(replay([11_200], end_of_night)))
+  var notes = notes_on(ridden(replay([], end_of_night)))
+  notes.add(notes_on(ridden(replay([11_200], end_of_night))))
   tab.visit("/")
   tab.store(:local, "edgewise.notebook", json.encode(notes))
   tab.store(:local, "edgewise.night", `{"edition":0,"seat":{"presses":[11200],"at":450000}}`)

@@ -49,7 +49,7 @@ pub fn date_of_a_new_night() -> Int {
 }
 
 pub fn keep(night: Night) {
-  @notebook.add(notes_on(night.journey, dozes: night.dozes, date: night.notebook_date))
+  @notebook.add(notes_on(night))
   sync_notebook()
   if @notebook.has_forgotten(night.notebook_date) { return }
   @saved_night.set(LastNight { notebook_date: night.notebook_date, seat: night.seat() })

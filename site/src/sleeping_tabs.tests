@@ -4,6 +4,7 @@ import random
 import test_tabs { BrowserTab, open_blank_tab, wait }
 import ./driver { Silent, clock, noted }
 import ./rules/journey { replay }
+import ./rules/nights { ridden }
 import ./rules/notebook { Notebook, notes_on }
 import ./sound/loudspeaker { Loudspeaker }
 
@@ -206,7 +207,7 @@ test "a tab that slept through damage, and a fresh start in another, still puts 
 test "with the clock put back, forgetting still takes it all, and a new night still goes on" {
   var browser = Browser {}
   in_2100 = 4_102_444_800_000
-  browser.saved[1] = json.encode(notes_on(replay([], 12_000), date: in_2100))
+  browser.saved[1] = json.encode(notes_on(ridden(replay([], 12_000), notebook_date: in_2100)))
   (tab, other) = (browser.open(), browser.open())
   browser.ride(other, 1s)
   browser.forget(tab)

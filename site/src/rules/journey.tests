@@ -6,8 +6,9 @@
 import ../script/stories { story }
 import ./cast { passengers }
 import ./mind { Spent }
-import ./night { Night }
-import ./nights { Gap, best_night, drawn_night, end_of_night, late_thought_night, rewound, times }
+import ./nights {
+  Gap, best_night, drawn_night, end_of_night, late_thought_night, rewound, ridden, times,
+}
 import ./seat { seat_at }
 
 fn texts(journey: Journey) -> List<Text> {
@@ -122,7 +123,7 @@ test "the frame rate makes no difference, and a rewound night is as it was" (
   }
 
   expect night == replay(night.presses, night.now)
-  expect seat_at(earlier.now, night.presses, []).night() == earlier
+  expect seat_at(earlier.now, night.presses, []).journey() == earlier
 }
 
 // The silence after which someone who was cut off goes on, unless the floor is somebody else's.
@@ -176,12 +177,11 @@ test "whoever you answer or set off is the next to speak, unless they're shy or 
 test "a night that gets well into the stories also ends, and going back restores it" (seed: u32) {
   night = drawn_night(seed)
   expect night.is_over() and night.now <= end_of_night
-  ridden = Night { journey: night, dozes: [], notebook_date: 0 }
-  expect ridden.seat().night() == night and rewound(night, night.now) == night
+  expect ridden(night).seat().journey() == night and rewound(night, night.now) == night
 
   // Going back to a thought and pressing as you did before gives the same night.
   thought = night.mind.spent[Int(seed) % night.mind.spent.size]
-  var again = ridden.seat_before(thought).night()
+  var again = ridden(night).seat_before(thought).journey()
   expect again == rewound(night, thought.since - 2500)
   expect again.mind.spent.all(it => it.id != thought.id)
   for press in night.presses[again.presses.size..] {

@@ -10,7 +10,7 @@ pub data Night { journey: Journey, dozes: List<Doze>, notebook_date: Int }
 
 // Every night is taken up from a seat, whether it's new or you're going back into it.
 pub fn Night.new(seat: Seat, notebook_date: Int) -> Night {
-  Night { journey: seat.night(), dozes: seat.dozes, notebook_date }
+  Night { journey: seat.journey(), dozes: seat.dozes, notebook_date }
 }
 
 // Where Back to your seat goes. It has even a press that was made at this very moment.

@@ -1,6 +1,8 @@
 // Nights that several tests play.
 import random
+import ./doze { Doze }
 import ./journey { Journey, replay }
+import ./night { Night }
 
 // Every journey is over by this time.
 pub const end_of_night = 450_000
@@ -19,6 +21,10 @@ pub const late_upright_night: List<Int> = [8200, 32_800, 52_500]
 
 // You turn the subject to the quiet passenger, and Mr. Pomfret gets in ahead of her at 248.32.
 pub const thwarted_night: List<Int> = [7000, 245_700]
+
+pub fn ridden(journey: Journey, dozes: [Doze] = [], notebook_date: Int = 0) -> Night {
+  Night { journey, dozes, notebook_date }
+}
 
 // The same night, as it was at an earlier time. It's a model of going back, and so uses no seat.
 pub fn rewound(night: Journey, time: Int) -> Journey {

@@ -5,16 +5,27 @@ import ../script/connections { Connection }
 import ../script/stories { story }
 import ./cast { Person, passengers }
 import ./doze { Doze, was_awake }
-import ./journey { Journey }
+import ./night { Night }
 import ./outcome
 import ./seat { Seat, is_last_thought, seat_at, seat_before_last_thought }
 import ./transcript { may_follow }
 import ./utterance { Utterance }
 
-// The furthest that a story has got, when in its night it got there, and where to go to take it
-// further. `night` is that night as far as `reached_at`, which older notebooks don't have.
-pub data Bookmark { phrases: Int, reached_at: Int, seat: Seat, night: Seat? = none }
-pub Bookmark is Json
+// The furthest that a story has got, and the night on which it got there.
+pub data Bookmark {
+  phrases: Int,
+  reached_at: Int,
+  // Where to go to take the story further.
+  before_last_thought: Seat,
+  // That night as far as `reached_at`, in which to find a gap. Older notebooks don't have it.
+  after_last_phrase: Seat? = none,
+}
+
+// These are the names in people's browsers.
+pub Bookmark is Json {
+  before_last_thought as "seat"
+  after_last_phrase as "night"
+}
 
 // A phrase that you've only ever dozed through, though you've heard a later one.
 pub data Gap { teller: Person, place: Int }
@@ -112,59 +123,61 @@ fn Notebook.first_lacking(self, person: Person) -> Int? {
   none
 }
 
-// Where Pick it up goes, if the story has been begun. Once you've heard its end, that's to the
-// first phrase that you lack, if the bookmark has kept enough of its night to find it.
+// Where Pick it up goes, if the story has been begun.
 pub fn Notebook.way_back(self, person: Person) -> Seat? {
   claim (result is none) == not @bookmarks.has(person)
   claim if @bookmarks.get(person) is some(mark) and mark.phrases < story(person).size {
-    result == mark.seat
+    result == mark.before_last_thought
   }
 
   claim if @bookmarks.get(person) is some(mark) and mark.phrases == story(person).size {
-    night = mark.night else mark.seat
-    past = night.night().record.said
+    latest = mark.after_last_phrase else mark.before_last_thought
+    past = latest.journey().record.said
     if @first_lacking(person) is some(place) and was_heard_out(past, [], person, place) {
       result is some(seat) and any said in past {
         said.advances(person)
           and said.line.part == :story(place)
-          and seat.leads_to(said.start, night)
+          and seat.leads_to(said.start, latest)
       }
     }
   }
 
   mark = try @bookmarks.get(person)
-  if mark.phrases < story(person).size { return mark.seat }
-  place = @first_lacking(person) else return mark.seat
-  night = mark.night else mark.seat
-  past = night.night().record.said
-  gap = past.first_where(it => it.advances(person) and it.line.part == :story(place))
-    else return mark.seat
-  night.leading_to(gap.start)
+  @way_to_first_gap(person, mark) else mark.before_last_thought
 }
 
-// What the night with this date has given you so far.
-pub fn notes_on(journey: Journey, dozes: [Doze] = [], date: Int = 0) -> Notebook {
-  claim result.forgotten_at == 0 and result.begun_at == date
-  claim if dozes.is_empty() {
-    every person in passengers { result.place(person) == journey.record.place(person) }
-  }
+// There's one only once you've heard the story's end, and if the bookmark has kept enough of its
+// night to find the phrase that you lack.
+fn Notebook.way_to_first_gap(self, person: Person, mark: Bookmark) -> Seat? {
+  if mark.phrases < story(person).size { return none }
+  place = try @first_lacking(person)
+  latest = mark.latest_seat()
+  past = latest.journey().record.said
+  lacking = try past.first_where(it => it.advances(person) and it.line.part == :story(place))
+  latest.leading_to(lacking.start)
+}
+
+fn Bookmark.latest_seat(self) -> Seat { @after_last_phrase else @before_last_thought }
+
+// What the night has given you so far.
+pub fn notes_on(night: Night) -> Notebook {
+  claim result.forgotten_at == 0 and result.begun_at == night.notebook_date
 
   // A phrase is in just when you were awake as it was said to its end, so nothing is that was cut
   // off, dozed through or still to come.
   claim every person in passengers {
     every place in 0..story(person).size {
-      result.has_phrase(person, place) == was_heard_out(journey.record.said, dozes, person, place)
+      result.has_phrase(person, place)
+        == was_heard_out(night.journey.record.said, night.dozes, person, place)
     }
   }
 
-  claim every person, mark in result.bookmarks {
-    marks_the_last_phrase(mark, journey, dozes, person)
-  }
+  claim every person, mark in result.bookmarks { marks_the_last_phrase(mark, night, person) }
 
   claim every connection: Connection {
-    result.connections.has(connection) == any said in journey.record.said {
+    result.connections.has(connection) == any said in night.journey.record.said {
       not said.is_cut
-        and not was_dozed_through(said, dozes)
+        and not was_dozed_through(said, night.dozes)
         and said.line.part is :aside(number)
         and asides[number].connection == connection
     }
@@ -172,51 +185,41 @@ pub fn notes_on(journey: Journey, dozes: [Doze] = [], date: Int = 0) -> Notebook
 
   var bookmarks = Map<Person, Bookmark>(), gaps = List<Gap>()
   for at, person in passengers {
-    invariant every teller, mark in bookmarks {
-      marks_the_last_phrase(mark, journey, dozes, teller)
-    }
+    invariant every teller, mark in bookmarks { marks_the_last_phrase(mark, night, teller) }
 
     invariant every gap in gaps {
-      not was_heard_out(journey.record.said, dozes, gap.teller, gap.place)
+      not was_heard_out(night.journey.record.said, night.dozes, gap.teller, gap.place)
     }
 
     invariant every teller in passengers[..at] {
       every place in 0..story(teller).size {
-        was_heard_out(journey.record.said, dozes, teller, place)
+        was_heard_out(night.journey.record.said, night.dozes, teller, place)
           == (place < (bookmarks.get(teller)?.phrases else 0)
             and not gaps.has(Gap { teller, place }))
       }
     }
 
-    invariant if dozes.is_empty() {
-      every teller in passengers[..at] {
-        (bookmarks.get(teller)?.phrases else 0) == journey.record.place(teller)
-      }
-    }
-
-    mark = bookmark(journey, dozes, person) else continue
-    gaps.extend(gaps_before(mark.phrases, journey.record.said, dozes, person))
+    mark = bookmark(night, person) else continue
+    gaps.extend(gaps_before(mark.phrases, night.journey.record.said, night.dozes, person))
     bookmarks[person] = mark
   }
 
-  heard = journey.record.said.filter(it => was_awake(dozes, it.end))
+  heard = night.journey.record.said.filter(it => was_awake(night.dozes, it.end))
   connections = heard.filter_map(outcome.connection_made)
-  Notebook { forgotten_at: 0, begun_at: date, bookmarks, gaps, connections }
+  Notebook { forgotten_at: 0, begun_at: night.notebook_date, bookmarks, gaps, connections }
 }
 
-fn bookmark(journey: Journey, dozes: [Doze], person: Person) -> Bookmark? {
+fn bookmark(night: Night, person: Person) -> Bookmark? {
   claim if result is some(mark) {
-    marks_the_last_phrase(mark, journey, dozes, person)
+    marks_the_last_phrase(mark, night, person)
   } else {
     every place in 0..story(person).size {
-      not was_heard_out(journey.record.said, dozes, person, place)
+      not was_heard_out(night.journey.record.said, night.dozes, person, place)
     }
   }
 
-  claim if dozes.is_empty() { (result?.phrases else 0) == journey.record.place(person) }
-
-  said = journey.record.said
-  at = try said.find_last_where(it => it.advances(person) and was_awake(dozes, it.end))
+  said = night.journey.record.said
+  at = try said.find_last_where(it => it.advances(person) and was_awake(night.dozes, it.end))
   last = said[at]
 
   // Whatever you heard before it came earlier in the story.
@@ -227,8 +230,8 @@ fn bookmark(journey: Journey, dozes: [Doze], person: Person) -> Bookmark? {
   Bookmark {
     phrases: place + 1,
     reached_at: last.end,
-    seat: seat_before_last_thought(journey, dozes, last.end),
-    night: seat_at(last.end, journey.presses, dozes),
+    before_last_thought: seat_before_last_thought(night.journey, night.dozes, last.end),
+    after_last_phrase: seat_at(last.end, night.journey.presses, night.dozes),
   }
 }
 
@@ -340,16 +343,13 @@ pub spec fn was_heard_out(past: [Utterance], dozes: [Doze], person: Person, plac
   }
 }
 
-// It has the furthest phrase that you heard, and when. Its seat is 2.5 seconds before the last
-// thought that had come by then, with the presses before that and no others. Its night has all
-// those before the phrase ended.
-pub spec fn marks_the_last_phrase(
-  mark: Bookmark,
-  journey: Journey,
-  dozes: [Doze],
-  person: Person,
-) -> Bool {
+// It has the furthest phrase that you heard, and when. One seat is 2.5 seconds before the last
+// thought that had come by then, and the other is as the phrase ended. Each has the presses before
+// it and no others.
+pub spec fn marks_the_last_phrase(mark: Bookmark, night: Night, person: Person) -> Bool {
+  Night { journey, dozes, .. } = night
   past = journey.record.said
+  before = mark.before_last_thought
   1 <= mark.phrases <= story(person).size
     and (any said in past {
       said.advances(person)
@@ -360,13 +360,13 @@ pub spec fn marks_the_last_phrase(
     and (every place in mark.phrases..story(person).size {
       not was_heard_out(past, dozes, person, place)
     })
-    and is_last_thought(journey.mind, mark.seat.at + 2500, mark.reached_at)
-    and mark.seat.presses == journey.presses.filter(press => press < mark.seat.at)
-    and mark.seat.keeps_the_dozes(dozes)
-    and mark.night is some(night)
-    and night.at == mark.reached_at
-    and night.presses == journey.presses.filter(press => press < night.at)
-    and night.keeps_the_dozes(dozes)
+    and is_last_thought(journey.mind, before.at + 2500, mark.reached_at)
+    and before.presses == journey.presses.filter(press => press < before.at)
+    and before.keeps_the_dozes(dozes)
+    and mark.after_last_phrase is some(after)
+    and after.at == mark.reached_at
+    and after.presses == journey.presses.filter(press => press < after.at)
+    and after.keeps_the_dozes(dozes)
 }
 
 spec fn is_heard_in_order(past: [Utterance], person: Person) -> Bool {

@@ -1,12 +1,16 @@
 import random
 import ./doze { dozes_before }
-import ./journey { replay }
-import ./nights { best_night, drawn_night, end_of_night, rewound }
+import ./journey { Journey, replay }
+import ./nights { best_night, drawn_night, end_of_night, rewound, ridden }
 import ./phrase { Phrase }
+
+fn notes_of(journey: Journey, dozes: [Doze] = [], date: Int = 0) -> Notebook {
+  notes_on(ridden(journey, dozes: dozes, notebook_date: date))
+}
 
 fn notebook_of(nights: [Journey]) -> Notebook {
   var notebook = Notebook()
-  for night in nights { notebook.add(notes_on(night)) }
+  for night in nights { notebook.add(notes_of(night)) }
   notebook
 }
 
@@ -26,14 +30,14 @@ fn seat_of(notebook: Notebook, person: Person) -> Seat {
 }
 
 test "a phrase goes in as its last word ends, and one that's cut off doesn't" {
-  expect places(notes_on(replay([], 5586))) == [0, 0, 0, 0, 0]
-  expect places(notes_on(replay([], 5587))) == [1, 0, 0, 0, 0]
-  expect phrases(notes_on(replay([7000], 12_000)), :pomfret).map(it => it.text)
+  expect places(notes_of(replay([], 5586))) == [0, 0, 0, 0, 0]
+  expect places(notes_of(replay([], 5587))) == [1, 0, 0, 0, 0]
+  expect phrases(notes_of(replay([7000], 12_000)), :pomfret).map(it => it.text)
     == ["All my life I have travelled in pianos,"]
 }
 
 test "a thought that comes as the last phrase ends is the one to go back to" {
-  expect seat_of(notes_on(replay([7000], 12_000)), :pomfret) == Seat { presses: [], at: 3087 }
+  expect seat_of(notes_of(replay([7000], 12_000)), :pomfret) == Seat { presses: [], at: 3087 }
 }
 
 test "a worse night takes nothing out" {
@@ -81,15 +85,15 @@ test "over several abandoned nights, it has just what was heard out, and knows t
     night = nights.first_where(it => it.record.said.has(earliest)) else panic("on some night")
     mind = rewound(night, earliest.end).mind
     since = mind.held?.since else (mind.spent.last()?.since else panic("a thought had come"))
-    expect seat_of(notebook, person).night() == rewound(night, since - 2500)
+    expect seat_of(notebook, person).journey() == rewound(night, since - 2500)
   }
 }
 
 test "a night from before you forgot everything adds nothing, whichever is added to which" {
-  forgotten = notes_on(replay(best_night, end_of_night), date: 10)
+  forgotten = notes_of(replay(best_night, end_of_night), date: 10)
   var fresh = copy forgotten
   fresh.forget_everything(each(20, 5))
-  fresh.add(notes_on(replay([], 6000), date: fresh.date_of_a_new_night(each(30, 6))))
+  fresh.add(notes_of(replay([], 6000), date: fresh.date_of_a_new_night(each(30, 6))))
   var notebook = Notebook()
   for notes in each([forgotten, fresh], [fresh, forgotten]) { notebook.add(notes) }
   expect places(notebook) == [1, 0, 0, 0, 0] and notebook.connections.is_empty()
@@ -97,7 +101,7 @@ test "a night from before you forgot everything adds nothing, whichever is added
 
 test "forgetting up to a date takes a notebook of that date, and leaves a later one whole" {
   (date, heard) = each((9, 1), (10, 0))
-  var notebook = notes_on(replay([], 6000), date: 10)
+  var notebook = notes_of(replay([], 6000), date: 10)
   notebook.forget_up_to(date)
   expect places(notebook) == [heard, 0, 0, 0, 0]
   expect notebook.has_forgotten(date) and not notebook.has_forgotten(date + 1)
@@ -105,16 +109,16 @@ test "forgetting up to a date takes a notebook of that date, and leaves a later 
 
 test "the phrase that you doze off in stays out, unless it had just ended" {
   (from, heard) = each((5586, 0), (5587, 1))
-  notes = notes_on(replay([], 50_000), dozes: [Doze { from, until: 50_000 }])
+  notes = notes_of(replay([], 50_000), dozes: [Doze { from, until: 50_000 }])
   expect places(notes) == [heard, 0, 0, 0, 0] and notes.gaps.is_empty()
 }
 
 test "a story whose end you heard isn't finished until another night fills its gap" {
-  dozed = notes_on(replay([], end_of_night), dozes: [Doze { from: 6000, until: 20_000 }])
+  dozed = notes_of(replay([], end_of_night), dozes: [Doze { from: 6000, until: 20_000 }])
   expect phrases(dozed, :pomfret) == story(:pomfret)[..1] + story(:pomfret)[3..]
   expect not dozed.is_finished(:pomfret)
 
-  opening = notes_on(replay([], 12_000))
+  opening = notes_of(replay([], 12_000))
   var notebook = Notebook()
   for notes in each([dozed, opening], [opening, dozed]) { notebook.add(notes) }
   expect notebook.is_finished(:pomfret) and notebook.gaps.is_empty()
@@ -146,11 +150,11 @@ test "over several nights with dozes, it has just what you were awake for, howev
   var notebook = Notebook(), heard = List<Utterance>()
   for seed in seeds {
     (night, dozes) = ride_and_doze(seed, edit heard)
-    notebook.add(notes_on(night, dozes: dozes))
+    notebook.add(notes_of(night, dozes: dozes))
     time = Int(seed) % night.now
-    notebook.add(notes_on(rewound(night, time), dozes: dozes_before(dozes, time)))
+    notebook.add(notes_of(rewound(night, time), dozes: dozes_before(dozes, time)))
     for _, mark in copy notebook.bookmarks {
-      notebook.add(notes_on(mark.seat.night(), dozes: mark.seat.dozes))
+      notebook.add(notes_on(Night(mark.before_last_thought, 0)))
     }
   }
 
@@ -178,14 +182,14 @@ test "once you've heard a story's end, each Pick it up brings the first phrase t
   var notebook = Notebook(), heard = List<Utterance>(), nights = List<Journey>()
   for seed in seeds {
     (night, dozes) = ride_and_doze(seed, edit heard)
-    notebook.add(notes_on(night, dozes: dozes))
+    notebook.add(notes_of(night, dozes: dozes))
     nights.push(night)
   }
 
   for person in passengers {
     mark = copy notebook.bookmarks.get(person) else continue
     if mark.phrases < story(person).size {
-      expect seat_of(notebook, person) == mark.seat
+      expect seat_of(notebook, person) == mark.before_last_thought
       continue
     }
 
@@ -203,15 +207,15 @@ test "once you've heard a story's end, each Pick it up brings the first phrase t
       })
 
       // Going there adds nothing, and sitting still until the phrase ends adds that phrase.
-      var night = seat.night(), before = copy filled
-      filled.add(notes_on(night, dozes: seat.dozes))
+      var night = seat.journey(), before = copy filled
+      filled.add(notes_of(night, dozes: seat.dozes))
       expect passengers.all(it => phrases(filled, it) == phrases(before, it))
       expect filled.connections == before.connections
       while night.record.place(person) <= place and not night.is_over() {
         night.advance_to(night.now + 100)
       }
 
-      filled.add(notes_on(night, dozes: seat.dozes))
+      filled.add(notes_of(night, dozes: seat.dozes))
       expect filled.has_phrase(person, place) and night.now < seat.at + 9000
     }
 
@@ -220,7 +224,7 @@ test "once you've heard a story's end, each Pick it up brings the first phrase t
 }
 
 test "a gap's phrase that was cut off is picked up where it was resumed" {
-  notes = notes_on(replay([7000], end_of_night), dozes: [Doze { from: 8000, until: 50_000 }])
+  notes = notes_of(replay([7000], end_of_night), dozes: [Doze { from: 8000, until: 50_000 }])
   expect seat_of(notes, :pomfret)
     == Seat { presses: [7000], at: 27_745, dozes: [Doze { from: 8000, until: 27_745 }] }
 }
@@ -232,7 +236,7 @@ const presses_close_to_a_gap: List<Int> = [
 
 fn close_to_a_gap() -> Notebook {
   night = replay(presses_close_to_a_gap, end_of_night)
-  notes_on(night, dozes: [Doze { from: 245_000, until: 247_100 }])
+  notes_of(night, dozes: [Doze { from: 245_000, until: 247_100 }])
 }
 
 test "a press less than 2.5 seconds before the gap is kept, and you come back just after it" {
@@ -242,6 +246,6 @@ test "a press less than 2.5 seconds before the gap is kept, and you come back ju
 
 test "a bookmark that was saved without its night keeps its old place if the gap comes after that" {
   var notebook = close_to_a_gap()
-  if edit notebook.bookmarks.get(:pomfret) is some(mark) { mark.night = none }
-  expect seat_of(notebook, :pomfret) == notebook.bookmarks.get(:pomfret)?.seat
+  if edit notebook.bookmarks.get(:pomfret) is some(mark) { mark.after_last_phrase = none }
+  expect seat_of(notebook, :pomfret) == notebook.bookmarks.get(:pomfret)?.before_last_thought
 }

@@ -13,7 +13,7 @@ pub Seat is Json
 
 pub const start_of_night = Seat { presses: [], at: 0 }
 
-pub fn Seat.night(self) -> Journey { replay(@presses, @at) }
+pub fn Seat.journey(self) -> Journey { replay(@presses, @at) }
 
 // The night as it was at that time.
 pub fn seat_at(at: Int, presses: [Int], dozes: [Doze]) -> Seat {
@@ -33,13 +33,13 @@ pub fn Seat.leading_to(self, start: Int) -> Seat {
 }
 
 // It's 2.5 seconds before `start`, or just after the last press before that if that's later. It has
-// every press that the night had before `start`, and no others.
-pub spec fn Seat.leads_to(self, start: Int, night: Seat) -> Bool {
+// every press that the later seat had before `start`, and no others.
+pub spec fn Seat.leads_to(self, start: Int, later: Seat) -> Bool {
   start - 2500 <= @at <= start
     and (@at == start - 2500 or @presses.has(@at - 1))
     and (every press in @presses { press < @at })
-    and @presses == night.presses.filter(press => press < start)
-    and @keeps_the_dozes(night.dozes)
+    and @presses == later.presses.filter(press => press < start)
+    and @keeps_the_dozes(later.dozes)
 }
 
 // Just before the last thought that had come by that time, with only the presses before then.

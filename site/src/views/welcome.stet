@@ -41,8 +41,8 @@ pub view Welcome() {
 }
 
 view WayBack(last: LastNight) {
-  live night = last.seat.night()
-  live station = @night.train.last_left(@night.now)
+  live journey = last.seat.journey()
+  live station = @journey.train.last_left(@journey.now)
 
   <div>
     <button
@@ -54,7 +54,7 @@ view WayBack(last: LastNight) {
       "Back to your seat"
     </button>
     <small id="last-left">
-      if @night.is_over() {
+      if @journey.is_over() {
         "You left {@station.title}, and got to Skerry"
       } else {
         "You last left {@station.title}"
