@@ -1,6 +1,8 @@
 // "Back to your seat".
 import test_tabs { BrowserTab, css, open_tab, wait }
-import ./driver { Silent, caption, clock, night_time, noted, ride, ride_to_the_end, take_seat }
+import ./driver {
+  Noted, Silent, caption, clock, night_time, noted, ride, ride_to_the_end, take_seat,
+}
 import ./rules/caption as captions { as_heard }
 import ./rules/journey { replay }
 import ./rules/nights { best_night, end_of_night }
@@ -39,22 +41,19 @@ test "the welcome doesn't say that you left a station until the train has pulled
 }
 
 test "a press that's waiting for a last word outlasts a reload" {
-  tab = open_tab("/")
-  tab.set_frame_rate(10)
-  tab.click("By ear: hide the pitch")
-  tab.click("Take your seat")
+  tab = take_seat(switches: ["By ear: hide the pitch"])
   ride(tab, [11_200], until: 11_400)
   tab.press("p")
   tab.reload()
-  expect noted(tab) == ([2, 0, 0, 0, 0], 0) and tab.is_checked("By ear: hide the pitch")
+  expect noted(tab) == Noted { pomfret: 2 } and tab.is_checked("By ear: hide the pitch")
 
   tab.click("Back to your seat")
   said = Loudspeaker.say.calls.last()?.args else panic("he goes on")
   expect said.said.start + said.elapsed == 11_400 and tab.has_text("Speak", "Next…")
   wait(300ms)
-  expect noted(open_tab("/")) == ([2, 0, 0, 0, 0], 0)
+  expect noted(open_tab("/")) == Noted { pomfret: 2 }
   wait(100ms)
-  expect noted(open_tab("/")) == ([3, 0, 0, 0, 0], 0)
+  expect noted(open_tab("/")) == Noted { pomfret: 3 }
   wait(1800ms)
   expect caption(tab) == "Everyone gets it wrong the first time."
 }
@@ -63,10 +62,7 @@ test "a press that's waiting for a last word outlasts a reload" {
 test "with no warning, at most a second is lost, and never a press" {
   set_time_limit(120s)
   (is_slower, time) = (each(false, true), 9000 + 300 * each(0..5))
-  tab = open_tab("/")
-  tab.set_frame_rate(10)
-  if is_slower { tab.click("Slower talk") }
-  tab.click("Take your seat")
+  tab = take_seat(switches: if is_slower { ["Slower talk"] } else { [] })
   wait(Duration.from_ms(time))
   lost = night_time(tab) - night_time(come_back())
   expect 0.0 <= lost <= (if is_slower { 700.0 } else { 1000.0 })
@@ -81,7 +77,8 @@ test "a night that was over opens at its ending" {
   tab.reload()
   expect tab.is_visible("You left Coldharbor, and got to Skerry")
   tab.click("Back to your seat")
-  expect tab.texts(css(".ending")) == ending and noted(tab) == ([15, 0, 9, 6, 0], 2)
+  expect tab.texts(css(".ending")) == ending
+    and noted(tab) == Noted { pomfret: 15, captain: 9, adair: 6, connections: 2 }
 }
 
 test "a night with a reload after every press is the same night" {

@@ -1,6 +1,6 @@
 // What the notebook makes of a doze.
 import test_tabs { BrowserTab, css, open_tab, wait }
-import ./driver { Silent, clock, night_time, noted, take_seat }
+import ./driver { Noted, Silent, clock, night_time, noted, nothing_noted, take_seat }
 import ./script/stories { story }
 import ./sound/loudspeaker { Loudspeaker }
 
@@ -24,15 +24,15 @@ test "a night dozed through adds nothing, even when you come back to its ending"
   tab = doze_after(4s)
   for _ in 0..3 { tab.press("d") }
   wait(4s)
-  expect tab.is_visible("Connections made: 2 of 7") and noted(tab) == ([0, 0, 0, 0, 0], 0)
+  expect tab.is_visible("Connections made: 2 of 7") and noted(tab) == nothing_noted
   tab.reload()
   tab.click("Back to your seat")
-  expect tab.is_visible("Connections made: 2 of 7") and noted(tab) == ([0, 0, 0, 0, 0], 0)
+  expect tab.is_visible("Connections made: 2 of 7") and noted(tab) == nothing_noted
 
   // The next night begins awake.
   tab.click("Ride again")
   wait(6s)
-  expect noted(open_tab("/")) == ([1, 0, 0, 0, 0], 0)
+  expect noted(open_tab("/")) == Noted { pomfret: 1 }
 }
 
 test "what you hear on waking goes in after a gap, which Pick it up doesn't yet go to" {
@@ -57,9 +57,9 @@ test "Try again adds only what you then stay awake for" {
   (thought, heard) =
     each(("Everyone gets it wrong the first time.", 3), ("You get what you pay for.", 0))
   tab.click("Try again: {thought}")
-  expect noted(open_tab("/")) == ([0, 0, 0, 0, 0], 0)
+  expect noted(open_tab("/")) == nothing_noted
   wait(9s)
-  expect noted(open_tab("/")) == ([heard, 0, 0, 0, 0], 0)
+  expect noted(open_tab("/")) == Noted { pomfret: heard }
 }
 
 test "a tab that's awake fills the gap that another leaves, while both ride" {
@@ -96,7 +96,7 @@ test "what was saved before there was dozing still opens, with no gaps" {
   )
   tab.store(:local, "edgewise.night", `{"edition":0,"seat":{"presses":[],"at":12000}}`)
   tab.reload()
-  expect noted(tab) == ([3, 0, 0, 0, 0], 1) and tab.count(css(".trouble")) == 0
+  expect noted(tab) == Noted { pomfret: 3, connections: 1 } and tab.count(css(".trouble")) == 0
   tab.click("Back to your seat")
   expect clock(tab) == "12.0"
 }
@@ -156,7 +156,8 @@ test "a notebook that was saved before bookmarks had their nights opens whole, a
   tab.store(:local, "edgewise.notebook", `{"edition":1,"bookmarks":[["pomfret",` + mark + rest)
   tab.reload()
   tab.set_frame_rate(5)
-  expect noted(tab) == ([12, 0, 0, 0, 0], 1) and pick_up_the_green_piano(tab) == "0.75"
+  expect noted(tab) == Noted { pomfret: 12, connections: 1 }
+    and pick_up_the_green_piano(tab) == "0.75"
   wait(11_250ms)
   expect is_finished_on_pausing(tab)
 }

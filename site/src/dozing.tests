@@ -1,35 +1,14 @@
 // Dozing until the next station.
-import json
-import test_tabs { BrowserTab, css, open_blank_tab, open_tab, role, wait }
-import ./driver { Silent, clock, ride, ride_to_the_end, take_seat, verdict }
-import ./rules/journey { replay }
-import ./rules/nights { end_of_night, ridden }
-import ./rules/notebook { notes_on }
+import test_tabs { css, open_tab, role, wait }
+import ./driver {
+  Silent, clock, ride, ride_to_the_end, take_seat, take_seat_on_a_phone, verdict, whole_ending,
+}
 import ./sound/loudspeaker { Loudspeaker }
 
 with test_tabs, Loudspeaker = Silent {}
 
-// Chooses Ride again with what two nights leave saved, one with no press and one with a press at
-// 11.2.
-fn third_night(tab: BrowserTab) {
-  var notes = notes_on(ridden(replay([], end_of_night)))
-  notes.add(notes_on(ridden(replay([11_200], end_of_night))))
-  tab.visit("/")
-  tab.store(:local, "edgewise.notebook", json.encode(notes))
-  tab.store(:local, "edgewise.night", `{"edition":0,"seat":{"presses":[11200],"at":450000}}`)
-  tab.set_frame_rate(10)
-  tab.click("Back to your seat")
-  tab.click("Ride again")
-}
-
-fn ride_again() -> BrowserTab {
-  tab = open_blank_tab()
-  third_night(tab)
-  tab
-}
-
 test "the voice stops, and the next is the captain's, after the station" {
-  tab = ride_again()
+  tab = take_seat()
   wait(4s)
   (hushes, voices) = (Loudspeaker.hush.calls.size, Loudspeaker.say.calls.size)
   tab.press("d")
@@ -45,10 +24,7 @@ test "the voice stops, and the next is the captain's, after the station" {
 }
 
 test "with slower talk, you wake at the same moment and ride on at the slower pace" {
-  tab = open_tab("/")
-  tab.set_frame_rate(10)
-  tab.click("Slower talk")
-  tab.click("Take your seat")
+  tab = take_seat(switches: ["Slower talk"])
   wait(4s)
   tab.press("d")
   expect clock(tab) == "54.7"
@@ -57,7 +33,7 @@ test "with slower talk, you wake at the same moment and ride on at the slower pa
 }
 
 test "thoughts go stale meanwhile, and Try again goes back to one" {
-  tab = ride_again()
+  tab = take_seat()
   wait(4s)
   tab.press("d")
   tab.press("p")
@@ -69,7 +45,7 @@ test "thoughts go stale meanwhile, and Try again goes back to one" {
 
 test "you wake with the thought that you'd be holding, no fresher, and the night goes on as it would" {
   set_time_limit(120s)
-  tab = ride_again()
+  tab = take_seat()
   wait(70s)
   tab.press("d")
   expect clock(tab) == "130.0"
@@ -88,7 +64,7 @@ test "you wake with the thought that you'd be holding, no fresher, and the night
 }
 
 test "a press that's waiting for a last word still stands" {
-  tab = ride_again()
+  tab = take_seat()
   ride(tab, [11_200], until: 11_400)
   tab.press("d")
   expect clock(tab) == "57.3"
@@ -96,16 +72,6 @@ test "a press that's waiting for a last word still stands" {
   tab.press("p")
   tab.click("Your timing")
   expect tab.texts(css(".moments strong"))[0] == "A change of subject, toward Teo."
-}
-
-fn whole_ending(tab: BrowserTab) -> List<Text> {
-  var texts = List<Text>()
-  for part in ["The stories", "Your timing", "Every word"] {
-    tab.click(part)
-    texts.extend(tab.texts(css(".ending")))
-  }
-
-  texts
 }
 
 test "four dozes reach Skerry, a fifth does nothing, and the ending is that of sitting through" {
@@ -145,10 +111,7 @@ test "the pause lists the key, which dozes from there too, and the ride has no b
 test "on a phone, Doze closes the pause and rides on, and your seat is kept" {
   set_time_limit(480s)
   (width, height) = each((390, 800), (568, 320))
-  tab = open_blank_tab()
-  tab.add_touch_screen()
-  tab.resize(width, height)
-  third_night(tab)
+  tab = take_seat_on_a_phone(width, height, 10)
   wait(20s)
   tab.tap("Pause")
   button = tab.bounding_box("Doze")
@@ -164,7 +127,7 @@ test "on a phone, Doze closes the pause and rides on, and your seat is kept" {
 }
 
 test "holding D down dozes once" {
-  tab = ride_again()
+  tab = take_seat()
   wait(4s)
   tab.key_down("d")
   for _ in 0..30 {
@@ -177,7 +140,7 @@ test "holding D down dozes once" {
 }
 
 test "D does nothing while something is open over the pause" {
-  tab = ride_again()
+  tab = take_seat()
   wait(4s)
   tab.press("p")
   steps = each<List<Text>>(["Your timing"], ["Notebook"], ["Notebook", "Forget everything"])

@@ -1,6 +1,6 @@
 // Steps that the page tests share. The opening's times are listed in rules/journey.tests.
-import test_tabs { BrowserTab, css, open_tab, wait }
-import ./rules/cast { passengers }
+import test_tabs { BrowserTab, css, open_blank_tab, open_tab, wait }
+import ./rules/cast { Person }
 import ./rules/nights { end_of_night }
 import ./rules/utterance { Utterance }
 import ./sound/loudspeaker { Loudspeaker }
@@ -18,10 +18,22 @@ pub Silent is Loudspeaker {
   fn set_muted(self, _is_muted: Bool) {}
 }
 
-pub fn take_seat(frame_rate: Int = 10) -> BrowserTab {
-  tab = open_tab("/")
+// `switches` are the settings to turn on first.
+pub fn take_seat(frame_rate: Int = 10, switches: [Text] = [], browser: Str = "tab") -> BrowserTab {
+  tab = open_tab("/", browser: browser)
   tab.set_frame_rate(frame_rate)
+  for switch in switches { tab.click(switch) }
   tab.click("Take your seat")
+  tab
+}
+
+pub fn take_seat_on_a_phone(width: Int, height: Int, frame_rate: Int) -> BrowserTab {
+  tab = open_blank_tab()
+  tab.add_touch_screen()
+  tab.resize(width, height)
+  tab.visit("/")
+  tab.set_frame_rate(frame_rate)
+  tab.tap("Take your seat")
   tab
 }
 
@@ -33,14 +45,14 @@ pub fn speak_after(time: Duration) -> BrowserTab {
   tab
 }
 
-// Plays a whole night, at a low frame rate to keep it quick.
-pub fn ride_to_the_end(presses: [Int]) -> BrowserTab {
-  tab = open_tab("/")
-  tab.set_frame_rate(5)
-  tab.click("Take your seat")
-  ride(tab, presses)
+// Plays a new night as far as `end`, at a low frame rate to keep it quick.
+pub fn ride_until(end: Int, presses: [Int]) -> BrowserTab {
+  tab = take_seat(frame_rate: 5)
+  ride(tab, presses, until: end)
   tab
 }
+
+pub fn ride_to_the_end(presses: [Int]) -> BrowserTab { ride_until(end_of_night, presses) }
 
 // Plays on in a night that has just been taken up at the time `from`.
 pub fn ride(tab: BrowserTab, presses: [Int], from: Int = 0, until: Int = end_of_night) {
@@ -67,11 +79,48 @@ pub fn night_time(tab: BrowserTab) -> F64 {
 // The same in seconds, as a ticket would give it.
 pub fn clock(tab: BrowserTab) -> Text { (night_time(tab) / 1000.0).to_fixed(1) }
 
-// How many phrases of each story the notebook shows, and how many connections.
-pub fn noted(tab: BrowserTab) -> (List<Int>, Int) {
+// All that the ending says, in each of its three parts.
+pub fn whole_ending(tab: BrowserTab) -> List<Text> {
+  var texts = List<Text>()
+  for part in ["The stories", "Your timing", "Every word"] {
+    tab.click(part)
+    texts.extend(tab.texts(css(".ending")))
+  }
+
+  texts
+}
+
+// How many phrases of each passenger's story the notebook shows, and how many connections.
+pub data Noted {
+  pomfret: Int = 0,
+  teo: Int = 0,
+  captain: Int = 0,
+  adair: Int = 0,
+  quiet: Int = 0,
+  connections: Int = 0,
+}
+
+pub const nothing_noted = Noted {}
+
+pub fn noted(tab: BrowserTab) -> Noted {
   tab.click("Notebook")
-  phrases = passengers.map(person => tab.count(css(".entry.voice-{person.name} .phrase")))
-  made = tab.count(css(".links .made"))
+  counts = Noted {
+    pomfret: phrases_shown(tab, :pomfret),
+    teo: phrases_shown(tab, :teo),
+    captain: phrases_shown(tab, :captain),
+    adair: phrases_shown(tab, :adair),
+    quiet: phrases_shown(tab, :quiet),
+    connections: tab.count(css(".links .made")),
+  }
+
   tab.click("Close")
-  (phrases, made)
+  counts
+}
+
+fn phrases_shown(tab: BrowserTab, person: Person) -> Int {
+  tab.count(css(".entry.voice-{person.name} .phrase"))
+}
+
+pub fn forget_everything(tab: BrowserTab) {
+  for step in ["Notebook", "Forget everything", "Forget it all"] { tab.click(step) }
 }

@@ -1,15 +1,12 @@
 import test_tabs { BrowserTab, css, open_tab, wait }
-import ./driver { Silent, clock, noted, ride, ride_to_the_end, take_seat }
+import ./driver {
+  Noted, Silent, clock, forget_everything, noted, nothing_noted, ride, ride_to_the_end, take_seat,
+  whole_ending,
+}
 import ./rules/nights { best_night }
 import ./sound/loudspeaker { Loudspeaker }
 
 with test_tabs, Loudspeaker = Silent {}
-
-fn forget(tab: BrowserTab) {
-  tab.click("Notebook")
-  tab.click("Forget everything")
-  tab.click("Forget it all")
-}
 
 // The welcome and the notebook, as this tab shows them.
 fn first_sight(tab: BrowserTab) -> (Text, List<Text>) {
@@ -24,26 +21,18 @@ fn is_as_new(tab: BrowserTab) -> Bool {
   first_sight(tab) == first_sight(open_tab("/", browser: "new"))
 }
 
-fn ending_and_every_word(tab: BrowserTab) -> List<Text> {
-  ending = tab.texts(css(".ending"))
-  tab.click("Every word")
-  ending + tab.texts(css(".every-word p"))
-}
-
 test "a full notebook changes nothing in a night, and stays full until you agree to forget it" {
   set_time_limit(240s)
-  full: (List<Int>, Int) = ([15, 15, 15, 15, 8], 7)
+  full = Noted { pomfret: 15, teo: 15, captain: 15, adair: 15, quiet: 8, connections: 7 }
   tab = ride_to_the_end(best_night)
   tab.click("Notebook")
   expect tab.texts(css(".counts span")) == ["5 of 5 stories finished", "7 of 7 connections made"]
   tab.click("Close")
   tab.click("Ride again")
   ride(tab, [], until: 340_000)
-  stranger = open_tab("/", browser: "stranger")
-  stranger.set_frame_rate(5)
-  stranger.click("Take your seat")
+  stranger = take_seat(frame_rate: 5, browser: "stranger")
   ride(stranger, [], until: 340_000)
-  expect ending_and_every_word(tab) == ending_and_every_word(stranger) and noted(tab) == full
+  expect whole_ending(tab) == whole_ending(stranger) and noted(tab) == full
 
   tab.click("Notebook")
   tab.click("Forget everything")
@@ -51,7 +40,7 @@ test "a full notebook changes nothing in a night, and stays full until you agree
   tab.click("Close")
   expect noted(tab) == full and noted(open_tab("/")) == full
 
-  forget(tab)
+  forget_everything(tab)
   expect is_as_new(tab)
   tab.reload()
   expect is_as_new(tab)
@@ -72,7 +61,7 @@ test "forgetting by keyboard, from the pause or the welcome, keeps only the sett
   tab.press_in("Forget it all", "enter")
   expect tab.count(css("dialog")) == 0 and not tab.is_visible("Back to your seat")
   expect tab.is_focused("Take your seat")
-  expect noted(tab) == ([0, 0, 0, 0, 0], 0)
+  expect noted(tab) == nothing_noted
   tab.reload()
   expect tab.is_visible("Turn the sound on")
 
@@ -81,7 +70,7 @@ test "forgetting by keyboard, from the pause or the welcome, keeps only the sett
   wait(6s)
   tab.press("p")
   tab.reload()
-  expect noted(tab) == ([1, 0, 0, 0, 0], 0)
+  expect noted(tab) == Noted { pomfret: 1 }
   tab.click("Back to your seat")
   expect clock(tab) == "6.0"
 }
@@ -91,7 +80,7 @@ test "another tab drops its night too, riding or paused, and brings nothing back
   wait(10s)
   if each(false, true) { other.press("p") }
   tab = open_tab("/")
-  forget(tab)
+  forget_everything(tab)
   wait(10s)
   expect is_as_new(other) and is_as_new(tab) and is_as_new(open_tab("/"))
 }
@@ -99,7 +88,7 @@ test "another tab drops its night too, riding or paused, and brings nothing back
 // Has another tab forget everything, without this one being told.
 fn forget_unheard(tab: BrowserTab) {
   elsewhere = open_tab("/", browser: "elsewhere")
-  forget(elsewhere)
+  forget_everything(elsewhere)
   for key in ["edgewise.notebook", "edgewise.night"] {
     tab.store(:local, key, elsewhere.stored(:local, key), is_heard: false)
   }
@@ -127,7 +116,7 @@ test "but it can start a new one" {
   forget_unheard(tab)
   tab.click("Start over")
   wait(6s)
-  expect clock(tab) == "6.0" and noted(open_tab("/")) == ([1, 0, 0, 0, 0], 0)
+  expect clock(tab) == "6.0" and noted(open_tab("/")) == Noted { pomfret: 1 }
 }
 
 test "a save that crosses with the forgetting doesn't undo it" {
@@ -135,7 +124,7 @@ test "a save that crosses with the forgetting doesn't undo it" {
   wait(12s)
   tab.press("p")
   before = tab.stored_keys(:local).map(key => (key, tab.stored(:local, key)))
-  forget(tab)
+  forget_everything(tab)
   for (key, text) in before { tab.store(:local, key, text) }
   expect is_as_new(tab) and is_as_new(open_tab("/"))
 }
@@ -148,13 +137,13 @@ test "what was saved with a count of forgettings opens, is added to, and can be 
   tab.store(:local, "edgewise.notebook", notebook)
   tab.store(:local, "edgewise.night", `{"seat":{"presses":[],"at":6000},"edition":` + "{edition}}")
   tab.reload()
-  expect noted(tab) == ([1, 0, 0, 0, 0], 1)
+  expect noted(tab) == Noted { pomfret: 1, connections: 1 }
     and tab.is_visible("Back to your seat") == (edition == 2)
   tab.set_frame_rate(5)
   tab.click(if edition == 2 { "Back to your seat" } else { "Take your seat" })
   wait(12s)
   other = open_tab("/")
-  expect noted(other) == ([3, 0, 0, 0, 0], 1)
-  forget(other)
+  expect noted(other) == Noted { pomfret: 3, connections: 1 }
+  forget_everything(other)
   expect is_as_new(tab)
 }

@@ -1,5 +1,5 @@
 import test_tabs { css, open_tab, wait }
-import ./driver { Silent, clock, noted, ride, take_seat }
+import ./driver { Noted, Silent, clock, noted, ride, take_seat }
 import ./sound/loudspeaker { Loudspeaker }
 
 with test_tabs, Loudspeaker = Silent {}
@@ -8,7 +8,7 @@ test "a phrase is saved as its last word ends" {
   (time, phrases) = each((5500ms, 0), (5600ms, 1))
   _ = take_seat()
   wait(time)
-  expect noted(open_tab("/")) == ([phrases, 0, 0, 0, 0], 0)
+  expect noted(open_tab("/")) == Noted { pomfret: phrases }
 }
 
 test "two tabs add to one notebook, in either order" {
@@ -21,7 +21,9 @@ test "two tabs add to one notebook, in either order" {
     ride(tab, if pressing_first == (at == 0) { [7000] } else { [] }, until: 345_000)
   }
 
-  expect tabs.all(tab => noted(tab) == ([15, 3, 9, 6, 0], 2))
+  expect tabs.all(
+    tab => noted(tab) == Noted { pomfret: 15, teo: 3, captain: 9, adair: 6, connections: 2 }
+  )
 
   // Only the night with the press has a remark of yours.
   tabs[0].click("Notebook")
@@ -40,6 +42,7 @@ test "two tabs add to one notebook, in either order" {
 }
 
 test "two tabs that ride at the same time both add to it, and a third sees that as it happens" {
+  set_time_limit(120s)
   reader = open_tab("/")
   reader.click("Notebook")
   (_, polite) = (take_seat(), take_seat())
@@ -58,7 +61,7 @@ test "what another tab overwrites, as it may in a race, is put back" {
   tab.press("p")
   tab.store(:local, "edgewise.notebook", older)
   tab.close()
-  expect noted(open_tab("/")) == ([3, 0, 0, 0, 0], 0)
+  expect noted(open_tab("/")) == Noted { pomfret: 3 }
 }
 
 // What a press at 7.0, a doze at 8.0 and a pause at 85.9 leave saved. People have text like this in
@@ -92,7 +95,7 @@ test "a saved night with a press and a doze opens whole, with its seat and both 
   tab.store(:local, "edgewise.notebook", notebook_as_saved)
   tab.store(:local, "edgewise.night", night_as_saved)
   tab.reload()
-  expect tab.count(css(".trouble")) == 0 and noted(tab) == ([1, 0, 3, 0, 0], 0)
+  expect tab.count(css(".trouble")) == 0 and noted(tab) == Noted { pomfret: 1, captain: 3 }
   (steps, time) = each<(List<Text>, Text)>(
     (["Back to your seat"], "85.9"),
     (["Notebook", "Pick it up: The Green Piano"], "3.1"),

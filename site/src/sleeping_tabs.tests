@@ -2,7 +2,7 @@
 import json
 import random
 import test_tabs { BrowserTab, open_blank_tab, wait }
-import ./driver { Silent, clock, noted }
+import ./driver { Noted, Silent, clock, forget_everything, noted, nothing_noted }
 import ./rules/journey { replay }
 import ./rules/nights { ridden }
 import ./rules/notebook { Notebook, notes_on }
@@ -73,7 +73,7 @@ fn Browser.ride(edit self, tab: BrowserTab, time: Duration) {
 }
 
 fn Browser.forget(edit self, tab: BrowserTab) {
-  for step in ["Notebook", "Forget everything", "Forget it all"] { tab.click(step) }
+  forget_everything(tab)
   @share(tab)
 }
 
@@ -96,8 +96,6 @@ fn Browser.saved_phrases(self) -> Int {
 
 fn is_paused(tab: BrowserTab) -> Bool { tab.is_visible("Ride on") }
 
-fn phrases(tab: BrowserTab) -> Int { noted(tab).0[0] }
-
 test "a tab in which you once forgot everything takes nothing that you've heard since" {
   var browser = Browser {}
   old_tab = browser.open()
@@ -108,15 +106,15 @@ test "a tab in which you once forgot everything takes nothing that you've heard 
   new_tab = browser.open()
   browser.ride(new_tab, 13s)
   browser.wake(old_tab)
-  expect is_paused(new_tab) and clock(new_tab) == "13.0" and phrases(new_tab) == 3
+  expect is_paused(new_tab) and clock(new_tab) == "13.0" and noted(new_tab).pomfret == 3
   if each(true, false) {
     new_tab.reload()
-    expect phrases(new_tab) == 3 and new_tab.is_visible("Back to your seat")
+    expect noted(new_tab).pomfret == 3 and new_tab.is_visible("Back to your seat")
   }
 
   browser.forget(each(old_tab, new_tab))
   for tab in [old_tab, new_tab, browser.open()] {
-    expect phrases(tab) == 0 and not is_paused(tab)
+    expect noted(tab).pomfret == 0 and not is_paused(tab)
     expect not tab.is_visible("Back to your seat")
   }
 }
@@ -127,9 +125,9 @@ test "clearing the data takes the notebook and the night from a tab that's awake
   browser.ride(tab, 13s)
   browser.clear()
   expect tab.is_visible("Take your seat") and not tab.is_visible("Back to your seat")
-  expect noted(tab) == ([0, 0, 0, 0, 0], 0)
+  expect noted(tab) == nothing_noted
   browser.ride(tab, 6s)
-  expect noted(tab) == ([1, 0, 0, 0, 0], 0)
+  expect noted(tab) == Noted { pomfret: 1 }
 }
 
 // How long it takes to hear none, one, two or three phrases of The Green Piano.
@@ -189,7 +187,7 @@ test "a tab that slept through both the forgetting and the clearing brings nothi
   browser.wake(sleeper, is_heard: each(true, false))
   browser.go_back(sleeper)
   browser.wake(tab)
-  expect [sleeper, tab, browser.open()].all(it => phrases(it) == heard_since)
+  expect [sleeper, tab, browser.open()].all(it => noted(it).pomfret == heard_since)
 }
 
 test "a tab that slept through damage, and a fresh start in another, still puts back what it had" {
@@ -201,7 +199,7 @@ test "a tab that slept through damage, and a fresh start in another, still puts 
   tab = browser.open()
   browser.ride(tab, 6s)
   browser.wake(sleeper)
-  expect [sleeper, tab].all(it => is_paused(it) and phrases(it) == 3)
+  expect [sleeper, tab].all(it => is_paused(it) and noted(it).pomfret == 3)
 }
 
 test "with the clock put back, forgetting still takes it all, and a new night still goes on" {
@@ -211,7 +209,7 @@ test "with the clock put back, forgetting still takes it all, and a new night st
   (tab, other) = (browser.open(), browser.open())
   browser.ride(other, 1s)
   browser.forget(tab)
-  expect not is_paused(other) and phrases(other) == 0
+  expect not is_paused(other) and noted(other).pomfret == 0
   browser.ride(other, 6s)
-  expect is_paused(other) and phrases(tab) == 1
+  expect is_paused(other) and noted(tab).pomfret == 1
 }

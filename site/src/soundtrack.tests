@@ -57,10 +57,7 @@ test "however frames are dropped, the night keeps time with the voice, and skips
   is_unhurried: Bool,
 ) {
   set_time_limit(120s)
-  tab = open_tab("/")
-  tab.set_frame_rate(4)
-  if is_unhurried { tab.click("Slower talk") }
-  tab.click("Take your seat")
+  tab = take_seat(frame_rate: 4, switches: if is_unhurried { ["Slower talk"] } else { [] })
   wait(3s)
   var begun = 0, played = 0
   for rate in seconds {

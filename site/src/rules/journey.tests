@@ -7,7 +7,7 @@ import ../script/stories { story }
 import ./cast { passengers }
 import ./mind { Spent }
 import ./nights {
-  Gap, best_night, drawn_night, end_of_night, late_thought_night, rewound, ridden, times,
+  Delay, best_night, drawn_night, end_of_night, late_thought_night, press_times, rewound, ridden,
 }
 import ./seat { seat_at }
 
@@ -93,10 +93,10 @@ test "there's a night on which every story is finished" {
 }
 
 test "every night reaches the last station, and each story is heard word for word" (
-  gaps: [Gap; 24],
+  delays: [Delay; 24],
   jitter: u8,
 ) {
-  presses = times(gaps, jitter)
+  presses = press_times(delays, jitter)
   night = replay(presses, max(end_of_night, presses[23]))
   expect night.is_over() and night.next is none and night.mind.held is none
   for person in passengers {
@@ -111,12 +111,12 @@ test "every night reaches the last station, and each story is heard word for wor
 }
 
 test "the frame rate makes no difference, and a rewound night is as it was" (
-  gaps: [Gap; 6],
+  delays: [Delay; 6],
   jitter: u8,
   frame: u8,
 ) {
   var night = Journey(), earlier = Journey()
-  for at, press in times(gaps, jitter) {
+  for at, press in press_times(delays, jitter) {
     while night.now < press { night.advance_to(min(night.now + 16 + Int(frame), press)) }
     if at == 3 and not night.presses.has(press) { earlier = night }
     night.speak()

@@ -31,12 +31,15 @@ pub fn rewound(night: Journey, time: Int) -> Journey {
   replay(night.presses.filter(press => press < time), time)
 }
 
-// The gap between one press and the next.
-pub type Gap = Int where 0 <= it <= 30
+// How many seconds pass between one press and the next.
+pub type Delay = Int where 0 <= it <= 30
 
-pub fn times(gaps: [Gap], jitter: u8) -> List<Int> {
+pub fn press_times(delays: [Delay], jitter: u8) -> List<Int> {
   var all = List<Int>()
-  for gap in gaps { all.push((all.last() else 0) + gap * 1000 + Int(jitter) * 3) }
+  for delay in delays {
+    all.push((all.last() else 0) + delay * 1000 + Int(jitter) * 3)
+  }
+
   all
 }
 

@@ -2,7 +2,7 @@
 // it, and know nothing of how any line is phrased.
 import ./cast { Person, passengers }
 import ./journey { replay }
-import ./nights { Gap, best_night, drawn_night, end_of_night, late_upright_night, times }
+import ./nights { Delay, best_night, drawn_night, end_of_night, late_upright_night, press_times }
 import ./utterance { Part, Reading }
 
 // Words that an aside shares with someone's story or small talk by chance, and refer to nothing.
@@ -63,10 +63,10 @@ fn unheard_echoes(said: [Utterance]) -> List<(Text, List<Text>)> {
 }
 
 test "no reply or aside repeats words that its speaker didn't hear, on a night of stray presses" (
-  gaps: [Gap; 24],
+  delays: [Delay; 24],
   jitter: u8,
 ) {
-  presses = times(gaps, jitter)
+  presses = press_times(delays, jitter)
   expect unheard_echoes(replay(presses, max(end_of_night, presses[23])).record.said) == []
 }
 

@@ -1,5 +1,5 @@
-import test_tabs { BrowserTab, css, open_tab, wait }
-import ../driver { Silent }
+import test_tabs { BrowserTab, css, wait }
+import ../driver { Silent, take_seat }
 import ../rules/caption { words_spoken }
 import ../rules/journey { Journey }
 import ../rules/melody { Melody }
@@ -7,26 +7,20 @@ import ../sound/loudspeaker { Loudspeaker }
 
 with test_tabs, Loudspeaker = Silent {}
 
-fn ride(is_by_ear: Bool) -> BrowserTab {
-  tab = open_tab("/")
-  tab.set_frame_rate(4)
-  if is_by_ear { tab.click("By ear: hide the pitch") }
-  tab.click("Take your seat")
-  tab
-}
+const by_ear = "By ear: hide the pitch"
 
 // How far down the screen each word of the caption is.
 fn depths(tab: BrowserTab) -> List<F64> { tab.bounding_boxes(css(".word")).map(box => box.y) }
 
 test "the words of a fall step down the screen" {
-  tab = ride(false)
+  tab = take_seat(frame_rate: 4)
   wait(12_250ms)
   [which, _, _, _, _, _, a, lighthouse] = depths(tab) else panic("the phrase has eight words")
   expect which < a < lighthouse
 }
 
 test "by ear, the words of a fall aren't picked out" {
-  tab = ride(true)
+  tab = take_seat(frame_rate: 4, switches: [by_ear])
   wait(12_250ms)
   expect tab.count(css(".word")) == 8 and tab.count(css(".word.falling")) == 0
 }
@@ -44,7 +38,7 @@ fn steps_down(depths: [F64]) -> List<Int> {
 test "at each moment the captions show the pitch that the voice has, or none of it by ear" {
   set_time_limit(120s)
   is_by_ear = each(false, true)
-  tab = ride(is_by_ear)
+  tab = take_seat(frame_rate: 4, switches: if is_by_ear { [by_ear] } else { [] })
   var night = Journey(), falls = 0
   for _ in 0..80 {
     wait(500ms)

@@ -38,8 +38,7 @@ test "only the speaker's mouth moves" {
 }
 
 test "each stop is announced, with who gets on or off" {
-  tab = take_seat()
-  tab.set_frame_rate(4)
+  tab = take_seat(frame_rate: 4)
   var announced = Set<Text>()
   while tab.count(css(".ending")) == 0 {
     for text in tab.texts(css(".announcement")) { announced.add(text) }

@@ -1,7 +1,7 @@
 // Whether all that you need is on the screen at once.
 import json
-import test_tabs { BoundingBox, BrowserTab, css, open_blank_tab, open_tab, wait }
-import ../driver { Silent, caption, verdict }
+import test_tabs { BoundingBox, BrowserTab, css, open_blank_tab, wait }
+import ../driver { Silent, caption, ride_until, take_seat, take_seat_on_a_phone, verdict }
 import ../memory { LastNight }
 import ../rules/nights { best_night, drawn_night }
 import ../rules/seat { Seat }
@@ -54,16 +54,9 @@ fn misfits(tab: BrowserTab, width: Int, height: Int) -> List<Text> {
   found
 }
 
-fn board() -> BrowserTab {
-  tab = open_tab("/")
-  tab.set_frame_rate(5)
-  tab.click("Take your seat")
-  tab
-}
-
 test "at 667 by 375 it all shows, with a thought and with the advice about Mr. Pomfret" {
   set_time_limit(480s)
-  tab = board()
+  tab = take_seat(frame_rate: 5)
   tab.resize(667, 375)
   wait(7s)
   expect misfits(tab, 667, 375) == []
@@ -86,19 +79,6 @@ fn misfits_on_any_screen(tab: BrowserTab) -> List<Text> {
   screens.flat_map(
     ((width, height)) => misfits(tab, width, height).map(it => "{width}x{height} {it}")
   )
-}
-
-fn ride_until(end: Int, presses: [Int]) -> BrowserTab {
-  tab = board()
-  var now = 0
-  for press in presses {
-    wait(Duration.from_ms(press - now))
-    tab.press("space")
-    now = press
-  }
-
-  wait(Duration.from_ms(end - now))
-  tab
 }
 
 test "the first thought fits every screen, with its hint" {
@@ -148,7 +128,7 @@ test "at 1280 by 800 the ending's five stories show whole, and so do the faces" 
 
 test "the ride still fits every screen when the page says that it can't save" {
   set_time_limit(480s)
-  tab = board()
+  tab = take_seat(frame_rate: 5)
   tab.set_storage_full(true)
   wait(7s)
   expect tab.is_visible("Can't save") and misfits_on_any_screen(tab) == []
@@ -158,12 +138,7 @@ test "on a phone, a finger reaches the notebook, your timing and your seat, and 
   set_time_limit(480s)
   (width, height) = each((360, 640), (568, 320), (740, 360), (320, 553), (667, 280))
   screen = BoundingBox { x: 0.0, y: 0.0, width: F64(width), height: F64(height) }
-  tab = open_blank_tab()
-  tab.add_touch_screen()
-  tab.resize(width, height)
-  tab.visit("/")
-  tab.set_frame_rate(5)
-  tab.tap("Take your seat")
+  tab = take_seat_on_a_phone(width, height, 5)
   wait(26s)
   tab.tap("Pause")
   expect is_inside(tab.bounding_box("Ride on"), screen)
@@ -187,7 +162,7 @@ test "on a phone, a finger reaches the notebook, your timing and your seat, and 
 
 test "the ride fits every screen as you wake from a doze" {
   set_time_limit(480s)
-  tab = board()
+  tab = take_seat(frame_rate: 5)
   tab.press("d")
   expect verdict(tab).starts_with("It went stale.") and misfits_on_any_screen(tab) == []
 }

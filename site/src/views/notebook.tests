@@ -1,5 +1,7 @@
 import test_tabs { css, open_tab, role, wait }
-import ../driver { Silent, clock, noted, ride, ride_to_the_end, speak_after, take_seat, verdict }
+import ../driver {
+  Noted, Silent, clock, noted, ride, ride_to_the_end, speak_after, take_seat, verdict,
+}
 import ../script/stories { story }
 import ../sound/loudspeaker { Loudspeaker }
 
@@ -65,7 +67,7 @@ test "an abandoned night stays in it, and can be picked up from a later one" {
   tab.click("Start over")
   wait(1s)
   tab.press("p")
-  expect noted(tab) == ([3, 0, 0, 0, 0], 0)
+  expect noted(tab) == Noted { pomfret: 3 }
   tab.click("Notebook")
   tab.press_in("Pick it up: The Green Piano", "enter")
   expect clock(tab) == "3.1" and tab.count(css("dialog")) == 0
@@ -78,7 +80,7 @@ test "an abandoned night stays in it, and can be picked up from a later one" {
 test "after a silent night, it has one whole story and two to pick up" {
   set_time_limit(120s)
   tab = ride_to_the_end([])
-  expect noted(tab) == ([15, 0, 9, 6, 0], 2)
+  expect noted(tab) == Noted { pomfret: 15, captain: 9, adair: 6, connections: 2 }
   tab.click("Notebook")
   expect tab.texts(css(".counts span")) == ["1 of 5 stories finished", "2 of 7 connections made"]
   expect tab.texts(css(".links .made")) == [
@@ -105,7 +107,7 @@ test "picking up The Letter gets it further, and the ending tells of that night 
   ride(tab, [], from: 210_000)
   expect tab.is_visible("Connections made: 1 of 7")
   expect tab.attribute(css(".story.voice-captain .story-bar"), "aria-valuenow") == "6"
-  expect noted(tab) == ([15, 0, 9, 12, 0], 2)
+  expect noted(tab) == Noted { pomfret: 15, captain: 9, adair: 12, connections: 2 }
 }
 
 test "a click beside the notebook closes it alone, and one on its words closes nothing" {

@@ -15,9 +15,7 @@ fn Reader.look(edit self, tab: BrowserTab) {
 
 // All that it's given, in order. The presses have to fall on a look, which is every half second.
 fn given_until(end: Int, presses: [Int]) -> List<Text> {
-  tab = open_tab("/")
-  tab.set_frame_rate(4)
-  tab.click("Take your seat")
+  tab = take_seat(frame_rate: 4)
   var reader = Reader {}
   for now in 0..end by 500 {
     reader.look(tab)

@@ -7,8 +7,7 @@ import ../sound/loudspeaker { Loudspeaker }
 with test_tabs, Loudspeaker = Silent {}
 
 test "a thought stays as fresh as it was while the train is in a station" {
-  tab = take_seat()
-  tab.set_frame_rate(4)
+  tab = take_seat(frame_rate: 4)
   expect becomes_true(3m, () => tab.has_text(css(".captions"), "Mrs. Adair gets on"))
   before = tab.attribute(css(".freshness"), "style")
   wait(5s)
@@ -19,8 +18,7 @@ test "a thought stays as fresh as it was while the train is in a station" {
 }
 
 test "a thought says whom it might set off" {
-  tab = take_seat()
-  tab.set_frame_rate(4)
+  tab = take_seat(frame_rate: 4)
   wait(7s)
   expect tab.texts(css(".thought small"))
     == ["It might set off Teo · Speak when you hear a voice fall."]
@@ -121,8 +119,7 @@ const advice =
   "She drew breath, but Mr. Pomfret got in first. Try when he's cut off, or has finished his story."
 
 test "you're told that Mr. Pomfret got in ahead of her, from his first word and in the review" {
-  tab = take_seat()
-  tab.set_frame_rate(5)
+  tab = take_seat(frame_rate: 5)
   wait(7s)
   tab.press("space")
   wait(238_700ms)
@@ -148,8 +145,7 @@ test "you're told that Mr. Pomfret got in ahead of her, from his first word and 
 }
 
 test "you aren't if he holds back" {
-  tab = take_seat()
-  tab.set_frame_rate(5)
+  tab = take_seat(frame_rate: 5)
   wait(261_600ms)
   tab.press("space")
   wait(5400ms)

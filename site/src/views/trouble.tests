@@ -1,5 +1,7 @@
 import test_tabs { BrowserTab, css, open_blank_tab, open_tab, wait }
-import ../driver { Silent, caption, clock, noted, ride, take_seat, verdict }
+import ../driver {
+  Noted, Silent, caption, clock, forget_everything, noted, nothing_noted, ride, take_seat, verdict,
+}
 import ../sound/loudspeaker { Loudspeaker }
 
 with test_tabs, Loudspeaker = Silent {}
@@ -19,11 +21,9 @@ test "with storage full, the page says so, the night is the same, and the notebo
   ride(tab, [7000], until: 12_000)
   tab.press("p")
   expect tab.has_text(css("dialog .trouble"), "can't save")
-  expect noted(tab) == ([1, 0, 0, 0, 0], 0)
+  expect noted(tab) == Noted { pomfret: 1 }
 
-  elsewhere = open_tab("/", browser: "roomy")
-  elsewhere.set_frame_rate(10)
-  elsewhere.click("Take your seat")
+  elsewhere = take_seat(browser: "roomy")
   ride(elsewhere, [7000], until: 12_000)
   expect elsewhere.count(css(".unsaved")) == 0
   expect (caption(tab), verdict(tab)) == (caption(elsewhere), verdict(elsewhere))
@@ -46,7 +46,7 @@ test "once there's room, all that was waiting is saved, and the page stops sayin
   wait(1s)
   expect tab.count(css(".unsaved")) == 0
   later = open_tab("/")
-  expect noted(later) == ([1, 0, 0, 0, 0], 0) and later.is_checked("Slower talk")
+  expect noted(later) == Noted { pomfret: 1 } and later.is_checked("Slower talk")
   expect later.is_visible("Back to your seat")
 }
 
@@ -64,10 +64,10 @@ test "with storage full, forgetting still drops what was saved" {
   tab.set_storage_full(true)
   tab.click("Ride on")
   tab.press("p")
-  for step in ["Notebook", "Forget everything", "Forget it all"] { tab.click(step) }
-  expect noted(tab) == ([0, 0, 0, 0, 0], 0) and not tab.is_visible("Back to your seat")
+  forget_everything(tab)
+  expect noted(tab) == nothing_noted and not tab.is_visible("Back to your seat")
   tab.reload()
-  expect noted(tab) == ([0, 0, 0, 0, 0], 0) and not tab.is_visible("Back to your seat")
+  expect noted(tab) == nothing_noted and not tab.is_visible("Back to your seat")
 }
 
 test "it drops them in another tab too, and what that hears afterward stays once there's room" {
@@ -81,14 +81,14 @@ test "it drops them in another tab too, and what that hears afterward stays once
     other.press("p")
   }
 
-  for step in ["Notebook", "Forget everything", "Forget it all"] { tab.click(step) }
+  forget_everything(tab)
   if has_failed_to_save { other.click("Ride on") }
-  expect noted(other) == ([0, 0, 0, 0, 0], 0)
+  expect noted(other) == nothing_noted
   other.click("Take your seat")
   wait(6s)
   for it in [tab, other] { it.set_storage_full(false) }
   other.press("p")
-  expect clock(other) == "6.0" and noted(other) == ([1, 0, 0, 0, 0], 0)
+  expect clock(other) == "6.0" and noted(other) == Noted { pomfret: 1 }
 }
 
 test "two tabs that have never saved keep their nights and their words, whichever saves first" {
@@ -105,7 +105,7 @@ test "two tabs that have never saved keep their nights and their words, whicheve
     tab.press("p")
   }
 
-  expect tabs.map(tab => (clock(tab), noted(tab).0[0])) == [("12.0", 3), ("6.0", 1)]
+  expect tabs.map(tab => (clock(tab), noted(tab).pomfret)) == [("12.0", 3), ("6.0", 1)]
 }
 
 test "with nonsense in place of what was saved, the page says so and starts an ordinary night" {
@@ -115,13 +115,13 @@ test "with nonsense in place of what was saved, the page says so and starts an o
   tab.reload()
   expect tab.has_text(css(".trouble"), "couldn't be read")
     and not tab.is_visible("Back to your seat")
-  expect noted(tab) == ([0, 0, 0, 0, 0], 0)
+  expect noted(tab) == nothing_noted
   tab.click("Take your seat")
   wait(5600ms)
   expect tab.texts(css(".before .words")) == ["All my life I have travelled in pianos,"]
   tab.press("p")
   tab.reload()
-  expect tab.count(css(".trouble")) == 0 and noted(tab) == ([1, 0, 0, 0, 0], 0)
+  expect tab.count(css(".trouble")) == 0 and noted(tab) == Noted { pomfret: 1 }
 }
 
 test "damage to one part costs only that part" {
@@ -130,7 +130,7 @@ test "damage to one part costs only that part" {
   tab.store(:local, "edgewise.{part}", "nonsense")
   tab.reload()
   expect tab.has_text(css(".trouble"), "couldn't be read")
-  expect (noted(tab).0[0] == 3) == (part != "notebook")
+  expect (noted(tab).pomfret == 3) == (part != "notebook")
   expect tab.is_visible("Back to your seat") == (part != "night")
   expect tab.is_visible("Turn the sound on") == (part != "settings")
 }
@@ -140,15 +140,15 @@ test "a notebook that has more of a story than there is can't be read" {
   text = tab.stored(:local, "edgewise.notebook") else panic("it was saved")
   tab.store(:local, "edgewise.notebook", text.replace(`"phrases":3`, `"phrases":16`))
   tab.reload()
-  expect tab.has_text(css(".trouble"), "couldn't be read") and noted(tab).0[0] == 0
+  expect tab.has_text(css(".trouble"), "couldn't be read") and noted(tab).pomfret == 0
 }
 
 test "damage takes nothing out of the notebook in a tab that's open" {
   tab = with_everything_saved()
   tab.store(:local, "edgewise.notebook", "nonsense")
-  expect noted(tab) == ([3, 0, 0, 0, 0], 0)
+  expect noted(tab) == Noted { pomfret: 3 }
   tab.click("Start over")
-  expect noted(open_tab("/")) == ([3, 0, 0, 0, 0], 0)
+  expect noted(open_tab("/")) == Noted { pomfret: 3 }
 }
 
 test "nor does it when there's no room to set the damage aside" {
@@ -158,5 +158,5 @@ test "nor does it when there's no room to set the damage aside" {
   tab.click("Ride on")
   wait(2s)
   tab.press("p")
-  expect clock(tab) == "14.0" and noted(tab) == ([3, 0, 0, 0, 0], 0)
+  expect clock(tab) == "14.0" and noted(tab) == Noted { pomfret: 3 }
 }

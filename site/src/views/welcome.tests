@@ -68,11 +68,7 @@ test "the sound goes off and on, by the key or the button" {
 }
 
 test "slower talk slows the captions and the voices alike, and playing by ear hides the pitch" {
-  tab = open_tab("/")
-  tab.set_frame_rate(10)
-  tab.click("Slower talk")
-  tab.click("By ear: hide the pitch")
-  tab.click("Take your seat")
+  tab = take_seat(switches: ["Slower talk", "By ear: hide the pitch"])
   wait(14_400ms)
   expect caption(tab) == "which was a green"
   expect Loudspeaker.say.calls.last()?.args.pace == 0.7
