@@ -74,14 +74,3 @@ test "holding Space down doesn't blurt out the next thought" {
   wait(1s)
   expect tab.texts(css(".thought q")) == ["Everyone gets it wrong the first time."]
 }
-
-test "the captions and the Speak button fit on the screen together, on a phone or a laptop" {
-  set_time_limit(120s)
-  (width, height) = each((360, 640), (390, 664), (844, 390), (1280, 640))
-  tab = take_seat()
-  tab.resize(width, height)
-  wait(11s)
-  speak = tab.bounding_box("Speak")
-  expect tab.bounding_box(css(".top")).y >= 0.0 and speak.y + speak.height <= F64(height)
-  expect not tab.overflows_horizontally(css("html"))
-}

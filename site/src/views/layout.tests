@@ -1,13 +1,42 @@
 // Whether all that you need is on the screen at once.
 import json
 import test_tabs { BoundingBox, BrowserTab, css, open_blank_tab, wait }
-import ../driver { Silent, caption, ride_until, take_seat, take_seat_on_a_phone, verdict }
+import ../driver { Silent, caption, ride_until, take_seat_on_a_phone, verdict }
 import ../memory { LastNight }
-import ../rules/nights { best_night, drawn_night }
-import ../rules/seat { Seat }
+import ../rules/nights { best_night, drawn_night, thwarted_night }
+import ../rules/seat { Seat, seat_at, start_of_night }
 import ../sound/loudspeaker { Loudspeaker }
 
 with test_tabs, Loudspeaker = Silent {}
+
+// Every size that README.md promises, with one on each side of every change of layout.
+const screens: List<(Int, Int)> = [
+  // Phones on their sides.
+  (568, 320), (640, 360), (667, 375), (700, 375), (701, 375), (740, 360), (844, 390), (932, 430),
+  // The same, with the browser's bars showing.
+  (667, 280), (667, 319), (700, 280), (701, 280), (701, 359), (740, 280), (780, 304), (932, 280),
+  // Upright phones, with and without the bars.
+  (320, 553), (320, 568), (320, 639), (320, 640), (360, 560), (360, 640), (375, 553), (390, 664),
+  // A laptop.
+  (1280, 640),
+]
+
+// Buttons are bigger on a touch screen.
+type Pointer = mouse | finger
+
+fn open_at(seat: Seat, pointer: Pointer) -> BrowserTab {
+  tab = open_blank_tab()
+  if pointer == :finger { tab.add_touch_screen() }
+  tab.store(:local, "edgewise.night", json.encode(LastNight { notebook_date: 0, seat }))
+  tab.visit("/")
+  tab.set_frame_rate(5)
+  if pointer == :finger { tab.tap("Back to your seat") } else { tab.click("Back to your seat") }
+  tab
+}
+
+fn whole_screen(width: Int, height: Int) -> BoundingBox {
+  BoundingBox { x: 0.0, y: 0.0, width: F64(width), height: F64(height) }
+}
 
 fn is_inside(inner: BoundingBox, outer: BoundingBox) -> Bool {
   // Chromium lays out in fractions of a pixel.
@@ -16,6 +45,8 @@ fn is_inside(inner: BoundingBox, outer: BoundingBox) -> Bool {
     and inner.x + inner.width < outer.x + outer.width + 0.5
     and inner.y + inner.height < outer.y + outer.height + 0.5
 }
+
+fn fits_a_finger(button: BoundingBox) -> Bool { button.width > 43.5 and button.height > 43.5 }
 
 const needed: List<Text> = [
   ".page", "[aria-label=Pause]", ".compartment", ".tag", ".captions", ".mind", ".speak",
@@ -29,9 +60,9 @@ const texts: List<(Text, Text)> = [
 ]
 
 // What's off a screen of this size, or has text that's clipped or spills out.
-fn misfits(tab: BrowserTab, width: Int, height: Int) -> List<Text> {
+fn misfits(tab: BrowserTab, pointer: Pointer, width: Int, height: Int) -> List<Text> {
   tab.resize(width, height)
-  screen = BoundingBox { x: 0.0, y: 0.0, width: F64(width), height: F64(height) }
+  screen = whole_screen(width, height)
   var found =
     needed.filter(it => not tab.bounding_boxes(css(it)).all(box => is_inside(box, screen)))
   for (holder, text) in texts {
@@ -51,39 +82,39 @@ fn misfits(tab: BrowserTab, width: Int, height: Int) -> List<Text> {
     found.push("too wide")
   }
 
+  // No station's name is off the screen, or under another or a button.
+  boxes = tab.bounding_boxes(css(".route li span, .tools"))
+  if not boxes.all(box => is_inside(box, screen) and boxes.count(it => it.overlaps(box)) == 1) {
+    found.push("stations")
+  }
+
+  if pointer == :finger and not ["Pause", "Speak"].all(it => fits_a_finger(tab.bounding_box(it))) {
+    found.push("too small for a finger")
+  }
+
   found
 }
 
-test "at 667 by 375 it all shows, with a thought and with the advice about Mr. Pomfret" {
-  set_time_limit(480s)
-  tab = take_seat(frame_rate: 5)
-  tab.resize(667, 375)
-  wait(7s)
-  expect misfits(tab, 667, 375) == []
-  tab.press("space")
-  expect misfits(tab, 667, 375) == []
-  wait(238_700ms)
-  tab.press("space")
-  wait(2900ms)
-  expect verdict(tab).contains("She drew breath")
-  expect misfits(tab, 667, 375) == []
-}
-
-// Phones on their sides, on both sides of where the layout changes, then upright ones and a laptop.
-const screens: List<(Int, Int)> = [
-  (568, 320), (640, 360), (667, 375), (700, 375), (701, 375), (740, 360), (844, 390), (932, 430),
-  (360, 640), (390, 664), (1280, 640),
-]
-
-fn misfits_on_any_screen(tab: BrowserTab) -> List<Text> {
+fn misfits_on_any_screen(tab: BrowserTab, pointer: Pointer) -> List<Text> {
   screens.flat_map(
-    ((width, height)) => misfits(tab, width, height).map(it => "{width}x{height} {it}")
+    ((width, height)) => misfits(tab, pointer, width, height).map(it => "{width}x{height} {it}")
   )
 }
 
-test "the first thought fits every screen, with its hint" {
+test "the ride fits every screen with the first thought, and as you interrupt with it" {
   set_time_limit(480s)
-  expect misfits_on_any_screen(ride_until(7000, [])) == []
+  pointer = each(Pointer.mouse, :finger)
+  tab = open_at(start_of_night, pointer)
+  wait(7s)
+  expect misfits_on_any_screen(tab, pointer) == []
+  tab.press("space")
+  expect verdict(tab).starts_with("An interruption") and misfits_on_any_screen(tab, pointer) == []
+}
+
+test "the ride fits every screen as a voice falls" {
+  set_time_limit(480s)
+  pointer = each(Pointer.mouse, :finger)
+  expect misfits_on_any_screen(open_at(Seat { presses: [], at: 11_000 }, pointer), pointer) == []
 }
 
 // These were the longest in 1,500 drawn nights.
@@ -97,47 +128,85 @@ const longest_verdict = Seat {
   at: 273_000,
 }
 
-test "so does the longest phrase, as it's said and as the one before" {
+test "the ride fits every screen with the longest phrase, as it's said and as the one before" {
   set_time_limit(480s)
-  tab = ride_until(longest_phrase.at, longest_phrase.presses)
+  pointer = each(Pointer.mouse, :finger)
+  tab = open_at(longest_phrase, pointer)
   expect caption(tab)
     == "We'll come back to the fifth note. Ah, writing. That's where the trouble starts."
-  expect misfits_on_any_screen(tab) == []
+  expect misfits_on_any_screen(tab, pointer) == []
   wait(2s)
   expect tab.has_text(css(".before"), "the trouble starts.")
-  expect misfits_on_any_screen(tab) == []
+  expect misfits_on_any_screen(tab, pointer) == []
 }
 
-test "so does the longest verdict" {
+test "the ride fits every screen with the advice about Mr. Pomfret, even in the longest verdict" {
   set_time_limit(480s)
-  tab = ride_until(longest_verdict.at, longest_verdict.presses)
-  expect verdict(tab).contains("Somebody's been talking about me.” She drew breath")
-  expect misfits_on_any_screen(tab) == []
+  pointer = each(Pointer.mouse, :finger)
+  (seat, last_words) = each(
+    (Seat { presses: thwarted_night, at: 248_600 }, "where his blanket ends."),
+    (longest_verdict, "Somebody's been talking about me."),
+  )
+  tab = open_at(seat, pointer)
+  expect verdict(tab).contains("{last_words}” She drew breath")
+  expect misfits_on_any_screen(tab, pointer) == []
 }
 
-// One night has the longest hints, and the other has most of the summaries.
-test "at 1280 by 800 the ending's five stories show whole, and so do the faces" {
+test "the ride fits every screen when the page says that it can't save" {
   set_time_limit(480s)
-  tab = ride_until(360_000, each<List<Int>>([], best_night[..10]))
-  screen = BoundingBox { x: 0.0, y: 0.0, width: 1280.0, height: 800.0 }
-  boxes = tab.bounding_boxes(css(".top, .story"))
-  expect boxes.size == 6 and boxes.all(box => is_inside(box, screen))
-  picture = tab.bounding_box(css(".compartment"))
-  expect tab.bounding_boxes(css(".figure:not(.absent) .head")).all(it => is_inside(it, picture))
-}
-
-test "the ride still fits every screen when the page says that it can't save" {
-  set_time_limit(480s)
-  tab = take_seat(frame_rate: 5)
+  pointer = each(Pointer.mouse, :finger)
+  tab = open_at(start_of_night, pointer)
   tab.set_storage_full(true)
   wait(7s)
-  expect tab.is_visible("Can't save") and misfits_on_any_screen(tab) == []
+  expect tab.is_visible("Can't save") and misfits_on_any_screen(tab, pointer) == []
+}
+
+test "the ride fits every screen as you wake from a doze" {
+  set_time_limit(480s)
+  pointer = each(Pointer.mouse, :finger)
+  tab = open_at(start_of_night, pointer)
+  tab.press("d")
+  expect verdict(tab).starts_with("It went stale.") and misfits_on_any_screen(tab, pointer) == []
+}
+
+test "the ride fits every touch screen at the moment with the most words in a drawn night" {
+  set_time_limit(480s)
+  night = drawn_night(each<u32>(1, 2, 3, 4))
+  said = night.record.said
+  last = List
+      .filled_by(said.size - 1, at => at + 1)
+      .min_by(at => -(said[at - 1].text().size + said[at].text().size))
+    else panic("something was said")
+  at = said[last].end - 1
+  seat = seat_at(at, night.presses, [])
+  expect misfits_on_any_screen(open_at(seat, :finger), :finger) == []
+}
+
+test "on every touch screen, the pause opens with Ride on in view, and nothing off to the side" {
+  set_time_limit(480s)
+  tab = open_at(start_of_night, :finger)
+  var found = List<(Int, Int)>()
+  for (width, height) in screens {
+    tab.resize(width, height)
+    tab.tap("Pause")
+    dialog = tab.bounding_box(css("dialog"))
+    is_whole = is_inside(tab.bounding_box("Ride on"), dialog)
+      and tab.bounding_boxes(css("dialog :is(button, kbd, label, dt, dd)"))
+        .all(it => dialog.x < it.x and it.x + it.width < dialog.x + dialog.width)
+    if not is_whole or tab.overflows_horizontally(css("html, dialog, dialog button")) {
+      found.push((width, height))
+    }
+
+    tab.press("p")
+  }
+
+  expect found == []
 }
 
 test "on a phone, a finger reaches the notebook, your timing and your seat, and the ride still fits" {
   set_time_limit(480s)
   (width, height) = each((360, 640), (568, 320), (740, 360), (320, 553), (667, 280))
-  screen = BoundingBox { x: 0.0, y: 0.0, width: F64(width), height: F64(height) }
+  screen = whole_screen(width, height)
   tab = take_seat_on_a_phone(width, height, 5)
   wait(26s)
   tab.tap("Pause")
@@ -157,111 +226,16 @@ test "on a phone, a finger reaches the notebook, your timing and your seat, and 
   tab.tap("Notebook")
   tab.tap("Pick it up: The Green Piano")
   wait(4s)
-  expect misfits(tab, width, height) == []
+  expect misfits(tab, :finger, width, height) == []
 }
 
-test "the ride fits every screen as you wake from a doze" {
+// One night has the longest hints, and the other has most of the summaries.
+test "at 1280 by 800 the ending's five stories show whole, and so do the faces" {
   set_time_limit(480s)
-  tab = take_seat(frame_rate: 5)
-  tab.press("d")
-  expect verdict(tab).starts_with("It went stale.") and misfits_on_any_screen(tab) == []
-}
-
-// What's left of small phones with the browser's bars showing.
-const small_screens: List<(Int, Int)> = [
-  (375, 553), (360, 560), (320, 568), (740, 280), (667, 280), (780, 304),
-]
-
-fn board_by_touch(seat: Seat = Seat { presses: [], at: 0 }) -> BrowserTab {
-  tab = open_blank_tab()
-  tab.add_touch_screen()
-  tab.store(:local, "edgewise.night", json.encode(LastNight { notebook_date: 0, seat }))
-  tab.visit("/")
-  tab.set_frame_rate(5)
-  tab.tap("Back to your seat")
-  tab
-}
-
-test "with a small phone's bars showing, the ride fits" {
-  set_time_limit(480s)
-  tab = board_by_touch()
-  wait(7s)
-  expect small_screens.map(((width, height)) => misfits(tab, width, height)) == List.filled(6, [])
-}
-
-test "at 320 wide, the pause doesn't scroll sideways" {
-  set_time_limit(480s)
-  tab = board_by_touch()
-  tab.resize(320, 568)
-  tab.tap("Pause")
-  expect not tab.overflows_horizontally(css("html, dialog"))
-  expect is_inside(tab.bounding_box("Ride on"), tab.bounding_box(css("dialog")))
-}
-
-// Every size that README.md promises: those above, the smallest, and each side of a change of
-// layout.
-const touch_screens: List<(Int, Int)> = small_screens
-  + screens
-  + [(320, 553), (320, 639), (320, 640), (700, 280), (701, 280), (667, 319), (701, 359), (932, 280)]
-
-fn is_big_enough(button: BoundingBox) -> Bool { button.width > 43.5 and button.height > 43.5 }
-
-fn misfits_by_touch(tab: BrowserTab) -> List<Text> {
-  touch_screens.flat_map(((width, height)) => {
-    var found = misfits(tab, width, height)
-    if not ["Pause", "Speak"].all(it => is_big_enough(tab.bounding_box(it))) {
-      found.push("too small for a finger")
-    }
-
-    // No station's name is off the screen, or under another or a button.
-    screen = BoundingBox { x: 0.0, y: 0.0, width: F64(width), height: F64(height) }
-    boxes = tab.bounding_boxes(css(".route li span, .tools"))
-    if not boxes.all(box => is_inside(box, screen) and boxes.count(it => it.overlaps(box)) == 1) {
-      found.push("stations")
-    }
-
-    found.map(it => "{width}x{height} {it}")
-  })
-}
-
-test "the wordiest moments fit every touch screen" {
-  set_time_limit(480s)
-  seat = each(
-    Seat { presses: [], at: 7000 },
-    longest_phrase,
-    Seat { ..longest_phrase, at: 158_800 },
-    longest_verdict,
-  )
-  expect misfits_by_touch(board_by_touch(seat: seat)) == []
-}
-
-test "so does the moment with the most words in a drawn night" {
-  set_time_limit(480s)
-  night = drawn_night(each<u32>(1, 2, 3, 4))
-  said = night.record.said
-  last = List
-      .filled_by(said.size - 1, at => at + 1)
-      .min_by(at => -(said[at - 1].text().size + said[at].text().size))
-    else panic("something was said")
-  at = said[last].end - 1
-  seat = Seat { presses: night.presses.filter(press => press < at), at }
-  expect misfits_by_touch(board_by_touch(seat: seat)) == []
-}
-
-test "on every touch screen, nothing in the pause is clipped or has to be scrolled to sideways" {
-  set_time_limit(480s)
-  tab = board_by_touch()
-  tab.tap("Pause")
-  var found = List<(Int, Int)>()
-  for (width, height) in touch_screens {
-    tab.resize(width, height)
-    dialog = tab.bounding_box(css("dialog"))
-    is_whole = tab.bounding_boxes(css("dialog :is(button, kbd, label, dt, dd)"))
-      .all(it => dialog.x < it.x and it.x + it.width < dialog.x + dialog.width)
-    if not is_whole or tab.overflows_horizontally(css("html, dialog, dialog button")) {
-      found.push((width, height))
-    }
-  }
-
-  expect found == []
+  tab = ride_until(360_000, each<List<Int>>([], best_night[..10]))
+  screen = whole_screen(1280, 800)
+  boxes = tab.bounding_boxes(css(".top, .story"))
+  expect boxes.size == 6 and boxes.all(box => is_inside(box, screen))
+  picture = tab.bounding_box(css(".compartment"))
+  expect tab.bounding_boxes(css(".figure:not(.absent) .head")).all(it => is_inside(it, picture))
 }
