@@ -72,23 +72,4 @@ dialog { background: var(--night); border-color: var(--line) }
   .riding main > .compartment { flex-shrink: 1; min-height: 90px }
 }
 
-/* A small phone on its side has an upright one's sizes, in the rows of a wide screen. */
-@media (max-width: 700px) and (max-height: 520px) and (orientation: landscape) {
-  .top { flex-wrap: nowrap; min-height: 42px; padding: 0 }
-  .top h1 { font-size: 1rem }
-  .riding main > .compartment { max-height: none }
-}
-
-/* With the browser's bars showing, a small phone has less room still, upright or on its side. */
-@media (max-width: 700px) and (max-height: 639px) and (orientation: portrait), (max-width: 359px) {
-  .top { padding: 0 }
-  .riding main > .compartment { min-height: 0 }
-}
-
-@media (max-height: 359px) and (orientation: landscape) {
-  .top { min-height: 44px }
-  .riding { padding-bottom: 4px }
-
-  /* The tags lie over this much of it. */
-  .riding main > .compartment { min-height: 44px }
-}
+/* The smallest phones need more than that, which is in src/app.css. */

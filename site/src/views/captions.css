@@ -38,25 +38,3 @@
   .current { min-height: 5.6rem; padding-top: 4px }
   .who { text-align: left }
 }
-
-@media (max-width: 700px) and (max-height: 520px) and (orientation: landscape) {
-  .captions { padding-top: 4px }
-  .before, .current { display: grid; grid-template-columns: 6.2rem 1fr; gap: 0 8px }
-  .before { min-height: 1.3em; font-size: 0.88rem }
-  .before .who { margin-right: 0 }
-  .current { min-height: 2.2rem; padding-top: 2px; font-size: 1.15rem }
-  .who { font-size: 0.62rem; text-align: right }
-}
-
-@media (max-width: 700px) and (max-height: 639px) and (orientation: portrait), (max-width: 359px) {
-  .captions { padding-top: 4px }
-  .before { min-height: 2.6em; font-size: 0.88rem }
-  .current { min-height: 4.4rem; padding-top: 0; font-size: 1.15rem }
-  .before .who { line-height: 1 }
-}
-
-@media (max-height: 359px) and (orientation: landscape) {
-  .captions { padding-top: 2px }
-  .before { min-height: 1.3em; font-size: 0.88rem; line-height: 1.3 }
-  .current { min-height: 1.7rem; padding-top: 0; font-size: 1.15rem }
-}

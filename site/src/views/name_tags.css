@@ -42,19 +42,6 @@
   .tag small { font-size: 0.66rem }
 }
 
-@media (max-width: 700px) and (max-height: 520px) and (orientation: landscape) {
-  .tags { grid-template-columns: repeat(6, 1fr); gap: 3px; margin: -40px 3px 0 }
-  .tag { padding-inline: 2px }
-  .tag b { font-size: min(0.88rem, 2.1vw) }
-  .tag small { font-size: min(0.66rem, 1.6vw) }
-}
-
-@media (max-width: 700px) and (max-height: 639px) and (orientation: portrait), (max-width: 359px) {
-  .tags { gap: 3px; margin-top: 4px }
-  .tag { gap: 2px; padding: 2px }
-  .tag b { font-size: min(0.88rem, 4vw) }
-}
-
 @media (forced-colors: active) {
   .story-bar { outline: 1px solid CanvasText }
   .story-bar span { background: CanvasText }

@@ -15,10 +15,6 @@ path, polyline { fill: none; stroke-linecap: round; stroke-linejoin: round; vect
 .cut { stroke: #ff9583; stroke-width: 3 }
 .tip { stroke: var(--cream); stroke-width: 10 }
 
-@media (max-width: 700px) and (max-height: 520px) and (orientation: landscape) { .pitch-line { height: 28px } }
-@media (max-width: 700px) and (max-height: 639px) and (orientation: portrait), (max-width: 359px) { .pitch-line { height: 24px } }
-@media (max-height: 359px) and (orientation: landscape) { .pitch-line { height: 20px } }
-
 /* Forced colors change the page behind a drawing, and leave its lines as they were. */
 @media (forced-colors: active) {
   .level { stroke: GrayText }

@@ -38,12 +38,6 @@ time { opacity: 0.75 }
   li span { font-size: 0.62rem }
 }
 
-@media (max-width: 700px) and (max-height: 520px) and (orientation: landscape) {
-  .route { order: 0; flex-basis: 0; margin: 0 16px 0 36px }
-}
-
-@media (max-width: 359px) { .route { margin: 0 14px 0 28px } }
-
 @media (forced-colors: active) {
   .track { background: GrayText }
   .track span, .track span::after, li.passed { background: CanvasText }

@@ -66,27 +66,6 @@
   .speak { width: 6rem }
 }
 
-@media (max-width: 700px) and (max-height: 520px) and (orientation: landscape) {
-  .mind { min-height: 74px }
-  .mind > .verdict { padding-block: 3px; font-size: 0.92rem; line-height: 1.2 }
-}
-
-@media (max-width: 700px) and (max-height: 639px) and (orientation: portrait), (max-width: 359px) {
-  .mind { min-height: 104px }
-  .thought, .mind > .verdict { padding-inline: 8px }
-  .mind > .verdict { padding-block: 3px; font-size: 0.92rem; line-height: 1.2 }
-  .speak { width: 5rem; font-size: 1.15rem }
-}
-
-@media (max-height: 359px) and (orientation: landscape) {
-  .mind { min-height: 57px }
-  .thought { padding-block: 2px 7px }
-  .thought q { font-size: 1.15rem }
-  .mind > .verdict { padding: 3px 12px; font-size: 0.92rem; line-height: 1.2 }
-  .mind > .verdict:has(.advice) { font-size: 0.84rem }
-  .speak { width: 6rem }
-}
-
 /* Forced colors wipe out any background that isn't one of the system's. */
 @media (forced-colors: active) {
   .thought { outline: 1px solid CanvasText }
