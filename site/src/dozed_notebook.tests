@@ -20,7 +20,7 @@ fn green_piano(tab: BrowserTab) -> List<Text> {
   parts
 }
 
-test "a night dozed through adds nothing, even when you come back to its ending" {
+test "a night dozed through adds nothing to the notebook, even when you come back to its ending" {
   tab = doze_after(4s)
   for _ in 0..3 { tab.press("d") }
   wait(4s)
@@ -50,7 +50,7 @@ test "what you hear on waking goes in after a gap, which Pick it up doesn't yet 
   expect green_piano(tab) == [told[0], "(you dozed)", told[3]]
 }
 
-test "Try again adds only what you then stay awake for" {
+test "after a doze, Try again adds to the notebook only what you then stay awake for" {
   tab = doze_after(4s)
   tab.press("p")
   tab.click("Your timing")
@@ -124,7 +124,7 @@ test "once you've heard a story's end, Pick it up goes to its gap, also after a 
   expect tab.texts(css(".counts span"))[0] == "1 of 5 stories finished"
 }
 
-test "it takes two gaps in turn" {
+test "Pick it up goes to each of two gaps in turn" {
   set_time_limit(120s)
   tab = doze_after(4s)
   wait(20_250ms)
@@ -140,7 +140,7 @@ test "it takes two gaps in turn" {
   expect is_finished_on_pausing(tab)
 }
 
-test "until you've heard the end, it goes by the furthest phrase" {
+test "until you've heard a story's end, Pick it up goes by its furthest phrase and not its gap" {
   tab = doze_after(4s)
   wait(20_250ms)
   tab.press("p")

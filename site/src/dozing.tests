@@ -7,7 +7,7 @@ import ./sound/loudspeaker { Loudspeaker }
 
 with test_tabs, Loudspeaker = Silent {}
 
-test "the voice stops, and the next is the captain's, after the station" {
+test "a doze stops the voice, and the next is the captain's, after the station" {
   tab = take_seat()
   wait(4s)
   (hushes, voices) = (Loudspeaker.hush.calls.size, Loudspeaker.say.calls.size)
@@ -23,7 +23,7 @@ test "the voice stops, and the next is the captain's, after the station" {
   ) == [("Captain Ruane", 624)]
 }
 
-test "with slower talk, you wake at the same moment and ride on at the slower pace" {
+test "with slower talk, you wake from a doze at the same moment and ride on at the slower pace" {
   tab = take_seat(switches: ["Slower talk"])
   wait(4s)
   tab.press("d")
@@ -32,7 +32,7 @@ test "with slower talk, you wake at the same moment and ride on at the slower pa
   expect clock(tab) == "61.7"
 }
 
-test "thoughts go stale meanwhile, and Try again goes back to one" {
+test "thoughts go stale while you doze, and Try again goes back to one" {
   tab = take_seat()
   wait(4s)
   tab.press("d")
@@ -63,7 +63,7 @@ test "you wake with the thought that you'd be holding, no fresher, and the night
   expect tab.texts(css(".announcement")) == ["Coldharbor, 04:10. Teo gets off."]
 }
 
-test "a press that's waiting for a last word still stands" {
+test "a press that's waiting for a last word still stands if you doze" {
   tab = take_seat()
   ride(tab, [11_200], until: 11_400)
   tab.press("d")
@@ -96,7 +96,7 @@ test "four dozes reach Skerry, a fifth does nothing, and the ending is that of s
   expect whole_ending(tab) == sat_through
 }
 
-test "the pause lists the key, which dozes from there too, and the ride has no button for it" {
+test "the pause lists D, which dozes from there too, and the ride has no button for it" {
   tab = take_seat()
   wait(20s)
   expect not tab.is_visible("Doze")
@@ -150,7 +150,7 @@ test "D does nothing while something is open over the pause" {
   expect clock(tab) == "4.0" and tab.count(css("dialog[open]")) == steps.size + 1
 }
 
-test "nor on the welcome" {
+test "D does nothing on the welcome" {
   tab = open_tab("/")
   tab.press("d")
   expect tab.is_visible("Take your seat") and tab.stored_keys(:local).is_empty()

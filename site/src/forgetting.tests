@@ -75,7 +75,7 @@ test "forgetting by keyboard, from the pause or the welcome, keeps only the sett
   expect clock(tab) == "6.0"
 }
 
-test "another tab drops its night too, riding or paused, and brings nothing back" {
+test "when you forget everything, a riding or paused tab drops its night and brings nothing back" {
   other = take_seat()
   wait(10s)
   if each(false, true) { other.press("p") }
@@ -94,7 +94,7 @@ fn forget_unheard(tab: BrowserTab) {
   }
 }
 
-test "nor does one that was asleep, however it goes back to the forgotten night" {
+test "a tab that slept through a forgetting brings nothing back, however it goes back to its night" {
   tab = take_seat()
   ride(tab, [7000], until: 12_000)
   tab.press("p")
@@ -109,7 +109,7 @@ test "nor does one that was asleep, however it goes back to the forgotten night"
   expect is_as_new(tab) and is_as_new(open_tab("/"))
 }
 
-test "but it can start a new one" {
+test "a tab that slept through a forgetting can start a new night" {
   tab = take_seat()
   wait(12s)
   tab.press("p")

@@ -41,7 +41,7 @@ test "two tabs add to one notebook, in either order" {
   expect Set.of(tabs[1].texts(css(".moments strong"))) == Set.of<Text>(["It went stale."])
 }
 
-test "two tabs that ride at the same time both add to it, and a third sees that as it happens" {
+test "two tabs that ride at once both add to the notebook, and a third sees that as it happens" {
   set_time_limit(120s)
   reader = open_tab("/")
   reader.click("Notebook")

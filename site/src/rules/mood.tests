@@ -17,7 +17,7 @@ test "the quiet one doesn't have the floor once Mr. Pomfret is getting in ahead 
     == [:drawing_breath, :listening, :listening, :listening]
 }
 
-test "she keeps it through an aside of his" {
+test "the quiet one keeps the floor through an aside of Mr. Pomfret's" {
   // His aside begins at 283.64, and his turn at 288.053.
   presses = best_night[..4]
     + [93_183, 108_968, 125_816, 157_203, 173_914, 215_009, 247_124, 266_897, 280_770]

@@ -31,7 +31,7 @@ fn seat_of(notebook: Notebook, person: Person) -> Seat {
 }
 
 // This goes by the words that were spoken, and by going back in each night, and not by counts.
-test "over several abandoned nights, it has just what was heard out, and knows the way back" (
+test "over abandoned nights, the notebook has just what was heard out, and knows the way back" (
   seeds: [u32; 3],
 ) {
   nights = seeds.map(seed => rewound(drawn_night(seed), Int(seed) % end_of_night))
@@ -77,7 +77,7 @@ fn ride_and_doze(seed: u32, edit heard: List<Utterance>) -> (Journey, List<Doze>
   (night, dozes)
 }
 
-test "over several nights with dozes, it has just what you were awake for, however you go back" (
+test "over nights with dozes, the notebook has just what you were awake for, however you go back" (
   seeds: [u32; 3],
 ) {
   var notebook = Notebook(), heard = List<Utterance>()

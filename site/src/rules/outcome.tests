@@ -14,7 +14,7 @@ test "a silent night finishes one story" {
   expect fate(record, :adair) == :broken_off("and it's addressed To Whoever Was Playing,")
 }
 
-test "the best night finishes them all, and gets the letter delivered" {
+test "the best night finishes every story, and gets the letter delivered" {
   record = replay(best_night, end_of_night).record
   expect headline(record)
     == "All four talkers got to the end of a story, and the quiet passenger told hers."

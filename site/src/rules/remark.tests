@@ -28,7 +28,7 @@ test "a question can't be answered once the asker has got off" {
   expect taken(record, 3) == (:change_of_subject(:captain), [0])
 }
 
-test "nor can a statement, though the remark is on its speaker's own subject" {
+test "a statement can't be answered once its speaker has got off, even on their own subject" {
   var record = Transcript()
   chat(edit record, :teo, "I've lost [a sandwich].", 2)
   expect remark(record, 0, 2)?.part == :remark(0, :answer(:teo))

@@ -12,14 +12,14 @@ test "a remark toward the quiet passenger is thwarted from Mr. Pomfret's first w
   expect thwarted(replay(thwarted_night, end_of_night)) == [9]
 }
 
-test "it isn't if she gets in, whatever he says afterward" {
+test "a remark isn't thwarted if the quiet passenger gets in, whatever Mr. Pomfret says afterward" {
   night = replay([261_600], end_of_night)
   expect night.record.said.first_where(it => it.speaker() == :quiet)?.start == 266_781
   expect thwarted(night) == [] and thwarted(replay(best_night, end_of_night)) == []
 }
 
 // This goes by whom the company was waiting for as each phrase began, and not by the transcript.
-test "a remark is thwarted just when he takes the floor from her, and the advice then fits" (
+test "a remark is thwarted just when Mr. Pomfret takes the quiet one's floor, and the advice fits" (
   seed: u32,
 ) {
   whole = drawn_night(seed)

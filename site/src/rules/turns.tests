@@ -68,7 +68,7 @@ test "the person you answer keeps the floor until their next question" {
   expect next_favorite(record, :pomfret, 0) is none
 }
 
-test "they keep it through their own small talk, but not through anyone else's" {
+test "whoever has the floor keeps it through their own small talk, but not through anyone else's" {
   var record = Transcript()
   chat(edit record, :teo, "Hm.", 0)
   expect next_favorite(record, :teo, 0) == :teo

@@ -70,11 +70,13 @@ test "no reply or aside repeats words that its speaker didn't hear, on a night o
   expect unheard_echoes(replay(presses, max(end_of_night, presses[23])).record.said) == []
 }
 
-test "nor on a night that gets well into the stories" (seed: u32) {
+test "no reply or aside repeats unheard words, on a night that gets well into the stories" (
+  seed: u32,
+) {
   expect unheard_echoes(drawn_night(seed).record.said) == []
 }
 
-test "nor on two nights that have every aside between them" {
+test "no reply or aside repeats unheard words, on two nights that have every aside between them" {
   nights =
     [best_night, late_upright_night].map(presses => replay(presses, end_of_night).record.said)
   for said in nights { expect unheard_echoes(said) == [] }

@@ -16,7 +16,7 @@ test "Mr. Pomfret doesn't speak to Teo's empty seat" {
   expect after_coldharbor([21_600, 193_700]) == [(245_395, about_teo)]
 }
 
-test "nor does he when he resumes that line" {
+test "Mr. Pomfret doesn't speak to Teo's empty seat when he resumes a line that was cut off" {
   said = after_coldharbor([
     19_653, 35_355, 84_331, 103_591, 123_855, 154_128, 171_903, 191_704, 237_622, 249_674,
   ])

@@ -45,7 +45,7 @@ fn surely_said(aside: Aside) -> List<Text> {
   said
 }
 
-test "each sentence has only words that must have been said before its aside ends" {
+test "each connection's sentence has only words that must have been said before its aside ends" {
   var found = List<(Connection, List<Text>)>()
   for aside in asides {
     connection = aside.connection else continue
@@ -55,7 +55,9 @@ test "each sentence has only words that must have been said before its aside end
   expect found.size == Connection.all.size and found.filter(it => not it.1.is_empty()) == []
 }
 
-test "and on any night, they were said to their end" (seed: u32) {
+test "on any night, a connection's sentence has only words that were said to their end" (
+  seed: u32,
+) {
   var said = List<Text>()
   for it in drawn_night(seed).record.said {
     if not it.is_cut { said.push(it.text()) }

@@ -23,7 +23,7 @@ test "before your first night, the notebook has only tellers and hints" {
   ]
 }
 
-test "it has the phrase that was finished, and nothing of the one that was cut off" {
+test "the notebook has the phrase that was finished, and nothing of the one that was cut off" {
   tab = speak_after(7s)
   wait(5s)
   tab.press("p")
@@ -43,7 +43,7 @@ test "a story that's cut off in its first phrase has its title in the ending, an
   expect tab.texts(css(".entry.voice-teo")) == ["Teo {lead(:teo)}"]
 }
 
-test "the night stays paused while you read, and the keys take you in and out" {
+test "the night stays paused while you read the notebook, and the keys take you in and out" {
   tab = take_seat()
   wait(7s)
   tab.press("p")
@@ -60,7 +60,7 @@ test "the night stays paused while you read, and the keys take you in and out" {
   expect tab.count(css(".overlay")) == 0 and tab.is_focused("Notebook") and clock(tab) == "7.0"
 }
 
-test "an abandoned night stays in it, and can be picked up from a later one" {
+test "an abandoned night stays in the notebook, and can be picked up from a later one" {
   tab = speak_after(11_300ms)
   wait(1s)
   tab.press("p")
@@ -77,7 +77,7 @@ test "an abandoned night stays in it, and can be picked up from a later one" {
   expect verdict(tab) == "" and clock(tab) == "13.1"
 }
 
-test "after a silent night, it has one whole story and two to pick up" {
+test "after a silent night, the notebook has one whole story and two to pick up" {
   set_time_limit(120s)
   tab = ride_to_the_end([])
   expect noted(tab) == Noted { pomfret: 15, captain: 9, adair: 6, connections: 2 }

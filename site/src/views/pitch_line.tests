@@ -4,7 +4,7 @@ import ../driver { Silent, speak_after, take_seat }
 
 with test_tabs, Loudspeaker = Silent {}
 
-test "the line dives seven semitones over the last 900 ms of a turn" {
+test "the pitch line dives seven semitones over the last 900 ms of a turn" {
   tab = take_seat()
   wait(10_500ms)
   expect tab.count(css(".tune")) == 3 and tab.count(css(".fall")) == 0

@@ -62,7 +62,7 @@ fn live_texts(tab: BrowserTab) -> List<Text> {
     .filter(it => not it.is_empty())
 }
 
-test "after a doze it's given the station, and not what became of a thought meanwhile" {
+test "after a doze a screen reader is given the station, and not what became of a thought meanwhile" {
   tab = take_seat()
   wait(4s)
   if each(false, true) { tab.press("p") }
@@ -80,7 +80,7 @@ test "after a doze it's given the station, and not what became of a thought mean
   expect tab.has_text(css("[role=status]"), "It followed “")
 }
 
-test "nor is it given that afterward, when you come back to your seat or go back into the doze" {
+test "a screen reader isn't given a dozed verdict when you come back to your seat or into the doze" {
   tab = take_seat()
   wait(4s)
   tab.press("d")
@@ -96,7 +96,7 @@ test "nor is it given that afterward, when you come back to your seat or go back
   expect verdict(tab).starts_with("It went stale.") and tab.texts(css("[role=status]")) == [""]
 }
 
-test "it's given the thought that you wake with, but not the dozed phrase that a remark follows" {
+test "a screen reader gets the thought that you wake with, but no dozed phrase that a remark follows" {
   tab = take_seat()
   wait(1s)
   tab.press("d")

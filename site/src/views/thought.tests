@@ -118,7 +118,7 @@ test "a click with no press before it speaks too, as a screen reader's may be" {
 const advice =
   "She drew breath, but Mr. Pomfret got in first. Try when he's cut off, or has finished his story."
 
-test "you're told that Mr. Pomfret got in ahead of her, from his first word and in the review" {
+test "you're told that Mr. Pomfret got in first, from his first word and in the review" {
   tab = take_seat(frame_rate: 5)
   wait(7s)
   tab.press("space")
@@ -144,7 +144,7 @@ test "you're told that Mr. Pomfret got in ahead of her, from his first word and 
   expect tab.texts(css(".moments .advice")) == [advice]
 }
 
-test "you aren't if he holds back" {
+test "you aren't told that Mr. Pomfret got in first if he holds back" {
   tab = take_seat(frame_rate: 5)
   wait(261_600ms)
   tab.press("space")

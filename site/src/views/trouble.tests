@@ -70,7 +70,7 @@ test "with storage full, forgetting still drops what was saved" {
   expect noted(tab) == nothing_noted and not tab.is_visible("Back to your seat")
 }
 
-test "it drops them in another tab too, and what that hears afterward stays once there's room" {
+test "with storage full, forgetting empties another tab too, and what that hears afterward stays" {
   other = with_everything_saved()
   tab = open_tab("/")
   for it in [tab, other] { it.set_storage_full(true) }
@@ -151,7 +151,7 @@ test "damage takes nothing out of the notebook in a tab that's open" {
   expect noted(open_tab("/")) == Noted { pomfret: 3 }
 }
 
-test "nor does it when there's no room to set the damage aside" {
+test "damage takes nothing out of an open tab's notebook, even with no room to set it aside" {
   tab = with_everything_saved()
   tab.store(:local, "edgewise.notebook", "nonsense")
   tab.set_storage_full(true)

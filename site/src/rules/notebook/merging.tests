@@ -1,7 +1,7 @@
 import ../journey { replay }
 import ../nights { best_night, end_of_night }
 
-test "a worse night takes nothing out" {
+test "a worse night takes nothing out of the notebook" {
   notebook = notebook_of([replay(best_night, end_of_night), replay([], end_of_night)])
   expect places(notebook) == [15, 15, 15, 15, 8] and notebook.connections.size == 7
 }
@@ -16,7 +16,7 @@ test "a story is picked up on the night that got furthest, or else got there ear
   expect fog.presses == [] and (fog.at + 50) / 100 == 3030
 }
 
-test "on an exact tie, the night that's already kept stays" {
+test "when two nights tie exactly, the bookmark that's already kept stays" {
   // Both presses wait for the same last word, so the nights differ in nothing else.
   (first, second) = each((11_000, 11_500), (11_500, 11_000))
   notebook = notebook_of([replay([first], end_of_night), replay([second], end_of_night)])
