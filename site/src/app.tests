@@ -1,6 +1,6 @@
 import test_tabs { css, wait }
 import ./sound/loudspeaker { Loudspeaker }
-import ./driver { Silent, caption, speak_after, take_seat, verdict }
+import ./driver { Silent, caption, ride, speak_after, take_seat, verdict }
 
 with test_tabs, Loudspeaker = Silent {}
 
@@ -73,4 +73,27 @@ test "holding Space down doesn't blurt out the next thought" {
   tab.key_up("space")
   wait(1s)
   expect tab.texts(css(".thought q")) == ["Everyone gets it wrong the first time."]
+}
+
+test "the example in README.md plays as it's shown" {
+  tab = speak_after(11s)
+  tab.key_up("space")
+  wait(6200ms)
+  expect Loudspeaker.say.calls.map(
+    call => "{call.args.said.speaker().title}: {call.args.said.text()}"
+  )
+    == [
+      "Mr. Pomfret: All my life I have travelled in pianos,",
+      "Mr. Pomfret: and I only ever lost sleep over one sale,",
+      "Mr. Pomfret: which was a green upright, for a lighthouse.",
+      "You: Everyone gets it wrong the first time.",
+      "Teo: Leaving a green upright aside… I did, this morning.",
+    ]
+  expect verdict(tab).starts_with("A change of subject, toward Teo.")
+
+  tab.press("p")
+  tab.click("Start over")
+  ride(tab, [10_000], until: 15_200)
+  expect verdict(tab).starts_with("An interruption of Mr. Pomfret.")
+  expect caption(tab) == "Sorry, is that about one sale? I'm lost."
 }
