@@ -1,7 +1,8 @@
 // Dozing until the next station.
 import test_tabs { css, open_tab, role, wait }
 import ./driver {
-  Silent, clock, ride, ride_to_the_end, take_seat, take_seat_on_a_phone, verdict, whole_ending,
+  Silent, clock, night_time, ride, ride_to_the_end, take_seat, take_seat_on_a_phone, verdict,
+  wait_with_no_last_frame, whole_ending,
 }
 import ./sound/loudspeaker { Loudspeaker }
 
@@ -94,6 +95,17 @@ test "four dozes reach Skerry, a fifth does nothing, and the ending is that of s
   wait(4s)
   tab.press("d")
   expect whole_ending(tab) == sat_through
+}
+
+// The brakes go on for Brack at 54.743.
+test "a doze between two frames takes you no further if the brakes have gone on since the first" {
+  (press, wakes_at) = each((54_720, 54_743.0), (54_800, 54_800.0))
+  tab = take_seat()
+  wait(54_700ms)
+  tab.set_frame_rate(1)
+  wait_with_no_last_frame(press - 54_700)
+  tab.press("d")
+  expect night_time(tab) == wakes_at
 }
 
 test "the pause lists D, which dozes from there too, and the ride has no button for it" {

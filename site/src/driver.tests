@@ -1,5 +1,5 @@
 // Steps that the page tests share. The opening's times are listed in rules/journey.tests.
-import test_tabs { BrowserTab, css, open_blank_tab, open_tab, wait }
+import test_tabs { BrowserTab, becomes_true, css, open_blank_tab, open_tab, wait }
 import ./rules/cast { Person }
 import ./rules/nights { end_of_night }
 import ./rules/utterance { Utterance }
@@ -64,6 +64,13 @@ pub fn ride(tab: BrowserTab, presses: [Int], from: Int = 0, until: Int = end_of_
   }
 
   wait(Duration.from_ms(until - now))
+}
+
+// `wait` always ends with a frame. This is timed by a night in another browser instead, so a tab
+// whose frames are slow is left between two of them.
+pub fn wait_with_no_last_frame(ms: Int) {
+  stopwatch = take_seat(frame_rate: 50, browser: "stopwatch")
+  expect becomes_true(1m, () => night_time(stopwatch) >= F64(ms))
 }
 
 pub fn caption(tab: BrowserTab) -> Text { tab.texts(css(".current .word")).join(" ") }

@@ -1,5 +1,5 @@
 import test_tabs { open_tab, wait }
-import ./driver { Silent, night_time, speak_after, take_seat, verdict }
+import ./driver { Silent, night_time, speak_after, take_seat, verdict, wait_with_no_last_frame }
 import ./rules/journey { replay }
 
 with test_tabs, Loudspeaker = Silent {}
@@ -77,13 +77,21 @@ test "however frames are dropped, the night keeps time with the voice, and skips
   expect voiced() == replay([], 60_000).record.said[..begun].map(it => it.text())
 }
 
-// Each wait ends with a frame, just before the press. game.tests has a press between two frames.
-test "a press just after a late frame is taken by what the voice was doing just then" {
+test "a press on or between late frames is taken by what the voice was doing just then" {
+  set_time_limit(120s)
   press = 9200 + 200 * each(0..13)
   tab = take_seat()
   wait(9100ms)
   tab.set_frame_rate(1)
-  wait(Duration.from_ms(press - 9100))
+  if each(true, false) {
+    wait(Duration.from_ms(press - 9100))
+  } else {
+    wait_with_no_last_frame(press - 9100)
+
+    // The night is still at the last frame, and those now come on each whole second.
+    expect night_time(tab) == F64(max(9100, press - press % 1000))
+  }
+
   tab.press("space")
   tab.set_frame_rate(10)
   wait(2s)
